@@ -1,0 +1,68 @@
+// These tests run the real main on a simulated network, disk and clock.
+import tasks
+import server/scenarios { checkpoint, power_loss, send_sigterm, start, write_bytes }
+import server/scenarios { write_bytes_until }
+
+with scenarios
+
+fn with_server(scenario: fn()) {
+  scenarios.run(main, settings: ["--listen", "127.0.0.1:8090"], scenario)
+}
+
+// Sends text on the named connection, which stays open, and returns all up to the end of a reply.
+fn exchange(connection: Str, text: Str) -> Text {
+  reply = write_bytes_until(connection, text, 10s, so_far => so_far.bytes().contains("\n\n"))
+  reply.bytes().utf8_lossy().trim_end()
+}
+
+fn send(connection: Str, line: Str) -> Text { exchange(connection, "{line}\n") }
+
+// Opens a connection, and sends its first line once the greeting has come.
+fn knock(connection: Str, line: Str) -> Text {
+  _ = exchange(connection, "")
+  send(connection, line)
+}
+
+test "joining takes a plain name and a good password" {
+  with_server(() => {
+    expect exchange("a", "").starts_with("You are at the door")
+    expect send("a", "join ann") == "No: say it as `join NAME PASSWORD`."
+    expect send("a", "join a*n curds-and-whey") == "No: a name is 2 to 16 letters, from a to z."
+    expect send("a", "join ann short").starts_with("No: ")
+    expect send("a", "join Ann curds-and-whey\r").starts_with("Welcome, ann.")
+
+    power_loss()
+    start([])
+    expect knock("b", "join ann other-password") == "No: that name is taken."
+  })
+}
+
+test "when two people join under one name at once, only one gets it" {
+  with_server(() => {
+    replies = simulate(only: [], () => {
+      tasks.map_index(2, i => knock("client-{i}", "join ann curds-and-whey"))
+    })
+
+    expect replies.count(reply => reply.starts_with("Welcome")) == 1
+    expect replies.has("No: that name is taken.")
+  })
+}
+
+test "a stranger's line that isn't a command closes the connection" {
+  with_server(() => {
+    _ = exchange("a", "")
+    reply = write_bytes("a", "HELO\njoin ann curds-and-whey\n", 1s)
+    expect reply.is_closed()
+    expect knock("b", "join ann curds-and-whey").starts_with("Welcome, ann.")
+  })
+}
+
+test "a shutdown doesn't wait for an idle client" {
+  with_server(() => {
+    _ = knock("a", "join ann curds-and-whey")
+    since = checkpoint()
+    send_sigterm()
+    expect since.exit_codes() == [0]
+    expect checkpoint().at - since.at < 1000
+  })
+}

@@ -1,0 +1,75 @@
+// Handles one connection. A reply is some lines and then an empty one, and a change gets its reply
+// only once it's on disk.
+import error
+import net
+import tasks
+import server/account
+import server/listener
+import ./door
+import ./refusal { Refusal }
+
+const max_line_size = 256
+
+pub const options: listener.Options = listener.Options {
+  idle_timeout: 5m,
+  request_read_timeout: 5m,
+  shutdown_timeout: 4s,
+  limits: tasks.Limits { cpu: :per_slice(10s), memory: account.hash_memory_bytes + (32 << 20) },
+}
+
+const how_to_enter = "Say `join NAME PASSWORD` to become a member."
+
+pub fn handle_connection(edit connection: listener.Connection) {
+  reply(edit connection, "You are at the door of the Shared Cheese Cave.\n{how_to_enter}")
+  loop {
+    line = connection.read_line(max_line_size).utf8_lossy()
+    words = line.words().list()
+    match words {
+      [] => connection.mark_idle()
+      ["join", ..] => {
+        answer = join(connection.source(), words) catch e {
+          match e {
+            Refusal(refusal) => "No: {refusal.explanation()}"
+            error.Error(failure) => explain_failure(failure)
+          }
+        }
+
+        reply(edit connection, answer)
+      }
+      // The client may be speaking another protocol, so its later lines mustn't run as commands.
+      else => return reply(edit connection, "No: that isn't a way in. {how_to_enter}")
+    }
+  }
+}
+
+fn join(source: u64, words: [Str]) -> Text {
+  [_, name, password] = words else fail Refusal.usage("join NAME PASSWORD")
+  "Welcome, {door.join(source, name, password)}."
+}
+
+fn explain_failure(failure: error.Error) -> Text {
+  if failure.status < 500 { return "No: {failure.public_message()}." }
+  Log.line("can't save a change: {failure}")
+  if failure.had_no_effect() {
+    return "No: the cave can't do that just now. Try again later."
+  }
+
+  "Trouble: that may or may not have been saved. Check before you try it again."
+}
+
+fn reply(edit connection: listener.Connection, text: Str) {
+  connection.send("{text.trim_end()}\n\n")
+  connection.mark_idle()  // A shutdown doesn't wait for a connection that is between requests.
+}
+
+pub fn send_goodbye(socket: net.Conn, reason: listener.EndReason) {
+  message = match reason {
+    :full => "The cave is crowded. Come back later."
+    :draining => "The cave is closing for now."
+    :idle => "You were quiet for too long. Goodbye."
+    :too_long => "That line is too long. Goodbye."
+    :stopped(_) | :closed | :aborted => return
+  }
+
+  _ = Net.write(socket, "* {message}\n")
+}
