@@ -1,9 +1,11 @@
-// Joining the cooperative.
+// Joining the cooperative, and signing in.
+import net
 import server/account
+import server/credentials
 import server/rate
 import ./makers { Name }
 import ./refusal { Refusal }
-import ./state
+import ./state { database }
 
 const joins = rate.Rate { name: "joins", n: 30, per: 1h, burst: 100 }
 
@@ -18,4 +20,20 @@ pub fn join(source: u64, typed_name: Str, password: Str) -> Name {
   })
 
   name
+}
+
+pub fn log_in(socket: net.Conn, typed_name: Str, password: Str) -> Name {
+  name = Name.of(typed_name.lower_ascii()) else fail Refusal.bad_name
+  given = credentials.wrap_password(name, password)
+  match account.authenticate_conn(socket, given, _ => find_member(name)) {
+    :known(_) => name
+    :down | :failed(_) => fail Refusal.door_is_busy
+    :unknown | :bad | :bad_with_reason(_) | :expired => fail Refusal.wrong_password
+  }
+}
+
+// Returns the name, the password's hash and the role, which is the same for everyone.
+fn find_member(name: Name) -> (Text, Text, Int)? {
+  maker = try database.state().makers.get(name)
+  (name, maker.password_hash, 0)
 }

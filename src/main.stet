@@ -34,6 +34,8 @@ fn main() {
   account.reserve_hash_memory()
   data: Path = options.data?.path() else "data"
   with saved_state.Store = database.open_in(data, saved_state.Options {}) {
-    database.upkeep().run(() => serve(options.listen))
+    with account.LoginCache = account.MemoryLoginCache.new() {
+      database.upkeep().run(() => serve(options.listen))
+    }
   }
 }

@@ -37,6 +37,23 @@ test "joining takes a plain name and a good password" {
   })
 }
 
+test "a member gets back in with the right password only" {
+  with_server(() => {
+    _ = knock("a", "join ann curds-and-whey")
+    expect send("a", "dance") == "No: that isn't a command. Try `help`."
+    expect send("a", "\nhelp").contains("quit")
+    expect write_bytes("a", "quit\n", 1s).is_closed()
+
+    for guess in ["login ann CURDS-AND-WHEY", "login bo curds-and-whey"] {
+      _ = exchange(guess, "")
+      reply = write_bytes(guess, "{guess}\nhelp\n", 5s)
+      expect reply.bytes() == "No: that name and password don't match.\n\n" and reply.is_closed()
+    }
+
+    expect knock("b", "login ANN curds-and-whey").starts_with("Welcome, ann.")
+  })
+}
+
 test "when two people join under one name at once, only one gets it" {
   with_server(() => {
     replies = simulate(only: [], () => {

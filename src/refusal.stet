@@ -1,11 +1,21 @@
 // Why a command was turned down. A refused command changes nothing.
-pub type Refusal = usage(Text) | bad_name | name_taken | too_many_makers
+pub type Refusal =
+  | unknown_command  // The first word isn't a command.
+  | usage(Text)      // The other words don't fit this form.
+  | bad_name
+  | name_taken
+  | too_many_makers
+  | wrong_password
+  | door_is_busy
 
 pub fn Refusal.explanation(self) -> Text {
   match self {
+    :unknown_command => "that isn't a command. Try `help`."
     :usage(form) => "say it as `{form}`."
     :bad_name => "a name is 2 to 16 letters, from a to z."
     :name_taken => "that name is taken."
     :too_many_makers => "the cooperative has no room for more members."
+    :wrong_password => "that name and password don't match."
+    :door_is_busy => "your password can't be checked just now. Try again shortly."
   }
 }

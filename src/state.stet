@@ -7,7 +7,7 @@ import ./refusal { Refusal }
 
 const max_makers = 10_000
 
-pub type State { makers: store.Table<Name, Maker> = store.Table(max_rows: max_makers) }
+pub type State { pub readonly makers: store.Table<Name, Maker> = store.Table(max_rows: max_makers) }
 
 pub State is store.Tables
 

@@ -6,6 +6,8 @@ import tasks
 import server/account
 import server/listener
 import ./door
+import ./makers { Name }
+import ./protocol
 import ./refusal { Refusal }
 
 const max_line_size = 256
@@ -17,34 +19,74 @@ pub const options: listener.Options = listener.Options {
   limits: tasks.Limits { cpu: :per_slice(10s), memory: account.hash_memory_bytes + (32 << 20) },
 }
 
-const how_to_enter = "Say `join NAME PASSWORD` to become a member."
+const how_to_enter = "Say `join NAME PASSWORD` to become a member, or `login NAME PASSWORD`."
 
 pub fn handle_connection(edit connection: listener.Connection) {
   reply(edit connection, "You are at the door of the Shared Cheese Cave.\n{how_to_enter}")
+  name = admit(edit connection) else return
+  reply(edit connection, "Welcome, {name}. Say `help` to see what you can do.")
+
+  connection.idle_timeout = forever  // A member may only listen. TCP keepalive drops a dead one.
+  loop {
+    line = connection.read_line(max_line_size).utf8_lossy()
+    if line.is_blank() {
+      connection.mark_idle()
+      continue
+    }
+
+    answer = respond(line) catch e {
+      match e {
+        Refusal(refusal) => "No: {refusal.explanation()}"
+      }
+    }
+
+    reply(edit connection, answer else return reply(edit connection, "Goodbye."))
+  }
+}
+
+// Returns the member who signed in, or none if the connection should close.
+fn admit(edit connection: listener.Connection) -> Name? {
   loop {
     line = connection.read_line(max_line_size).utf8_lossy()
     words = line.words().list()
-    match words {
-      [] => connection.mark_idle()
-      ["join", ..] => {
-        answer = join(connection.source(), words) catch e {
-          match e {
-            Refusal(refusal) => "No: {refusal.explanation()}"
-            error.Error(failure) => explain_failure(failure)
-          }
-        }
+    if words.is_empty() {
+      connection.mark_idle()
+      continue
+    }
 
-        reply(edit connection, answer)
+    return enter(connection, words) catch e {
+      match e {
+        // The client may be speaking another protocol, so its later lines mustn't run as commands.
+        Refusal(:unknown_command) => {
+          reply(edit connection, "No: that isn't a way in. {how_to_enter}")
+          return none
+        }
+        Refusal(refusal) => {
+          reply(edit connection, "No: {refusal.explanation()}")
+          if refusal is :wrong_password { return none }
+        }
+        error.Error(failure) => reply(edit connection, explain_failure(failure))
       }
-      // The client may be speaking another protocol, so its later lines mustn't run as commands.
-      else => return reply(edit connection, "No: that isn't a way in. {how_to_enter}")
+
+      continue
     }
   }
 }
 
-fn join(source: u64, words: [Str]) -> Text {
-  [_, name, password] = words else fail Refusal.usage("join NAME PASSWORD")
-  "Welcome, {door.join(source, name, password)}."
+fn enter(connection: listener.Connection, words: [Str]) -> Name {
+  verb = words[0].lower_ascii()
+  if verb != "join" and verb != "login" { fail Refusal.unknown_command }
+  [_, name, password] = words else fail Refusal.usage("{verb} NAME PASSWORD")
+  if verb == "join" { return door.join(connection.source(), name, password) }
+  door.log_in(connection.socket, name, password)
+}
+
+// Returns the reply, or none if the member is leaving.
+fn respond(line: Str) -> Text? {
+  match protocol.parse(line) {
+    :help => protocol.help()
+    :quit => none
+  }
 }
 
 fn explain_failure(failure: error.Error) -> Text {
