@@ -23,6 +23,13 @@ fn knock(connection: Str, line: Str) -> Text {
   send(connection, line)
 }
 
+// Makes members, each on a connection of their own name.
+fn join(names: [Str]) {
+  for name in names {
+    expect knock(name, "join {name} curds-and-whey").starts_with("Welcome")
+  }
+}
+
 test "joining takes a plain name and a good password" {
   with_server(() => {
     expect exchange("a", "").starts_with("You are at the door")
@@ -62,6 +69,18 @@ test "when two people join under one name at once, only one gets it" {
 
     expect replies.count(reply => reply.starts_with("Welcome")) == 1
     expect replies.has("No: that name is taken.")
+  })
+}
+
+test "when two members reach for one shelf at once, only one gets it" {
+  with_server(() => {
+    join(["ann", "bo"])
+    _ = send("ann", "make white a1")
+    (moved, made) = simulate(only: [], () => {
+      tasks.all(() => send("ann", "move 1 c6"), () => send("bo", "make blue c6"))
+    })
+
+    expect [moved, made].count(reply => reply == "No: there's already a wheel on that shelf.") == 1
   })
 }
 

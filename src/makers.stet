@@ -4,5 +4,12 @@
 pub type Name = Text where 2 <= it.size <= 16 and it.bytes.all(byte => byte is 'a'..='z')
 
 const starting_coins = 100
+pub const milk_price = 10
+pub const max_shelves = 4
 
 pub data Maker { password_hash: Text, coins: Int = starting_coins }
+
+// A member in debt may still keep one wheel, so that there's always a way back.
+pub fn Maker.shelf_allowance(self) -> Int {
+  if @coins < 0 { 1 } else { max_shelves }
+}

@@ -1,13 +1,23 @@
 // Turns a member's line into a request.
 import unicode
+import ./floor { WheelId }
+import ./layout { Shelf, parse_shelf }
+import ./molds { Mold }
 import ./refusal { Refusal }
 
-table Verb | arguments: Str | purpose: Str {
-  help     | ""             | "list these commands"
-  quit     | ""             | "leave (your wheels go on aging)"
+table Verb | arguments: Str  | purpose: Str {
+  map      | ""              | "see who is on which shelf"
+  make     | "CULTURE SHELF" | "press a wheel: white, blue, red, grey or plain"
+  move     | "WHEEL SHELF"   | "carry your wheel to a free shelf"
+  help     | ""              | "list these commands"
+  quit     | ""              | "leave (your wheels go on aging)"
 }
 
-pub type Request = help | quit
+pub type Query = help | map
+
+pub type Command = make(culture: Mold?, shelf: Shelf) | move(WheelId, Shelf)
+
+pub type Request = query(Query) | command(Command) | quit
 
 fn Verb.form(self) -> Text { "{@name} {@arguments}".trim_end() }
 
@@ -24,12 +34,18 @@ pub fn parse(line: Str) -> Request {
 
 fn parse_arguments(verb: Verb, words: [Str]) -> Request? {
   match (verb, words) {
-    (:help, []) => :help
+    (:map, []) => :query(:map)
+    (:make, ["plain", shelf]) => :command(:make(none, try parse_shelf(shelf)))
+    (:make, [mold, shelf]) => :command(:make(try Mold.from_name(mold), try parse_shelf(shelf)))
+    (:move, [wheel, shelf]) => :command(:move(try parse_wheel(wheel), try parse_shelf(shelf)))
+    (:help, []) => :query(:help)
     (:quit, []) => :quit
     else => none
   }
 }
 
-expect parse(" HELP ") == :help
+fn parse_wheel(word: Str) -> WheelId? { WheelId(try word.trim_prefix("#").to_int()) }
+
+expect parse(" HELP ") == :query(:help)
 expect parse("help me") fails :usage("help")
 expect parse("dance") fails :unknown_command

@@ -1,4 +1,6 @@
 // Why a command was turned down. A refused command changes nothing.
+import ./makers
+
 pub type Refusal =
   | unknown_command  // The first word isn't a command.
   | usage(Text)      // The other words don't fit this form.
@@ -7,6 +9,10 @@ pub type Refusal =
   | too_many_makers
   | wrong_password
   | door_is_busy
+  | no_such_wheel
+  | not_your_wheel
+  | shelf_taken
+  | no_more_shelves
 
 pub fn Refusal.explanation(self) -> Text {
   match self {
@@ -17,5 +23,9 @@ pub fn Refusal.explanation(self) -> Text {
     :too_many_makers => "the cooperative has no room for more members."
     :wrong_password => "that name and password don't match."
     :door_is_busy => "your password can't be checked just now. Try again shortly."
+    :no_such_wheel => "there's no such wheel in the cave."
+    :not_your_wheel => "that wheel isn't yours."
+    :shelf_taken => "there's already a wheel on that shelf."
+    :no_more_shelves => "you may rent {makers.max_shelves} shelves, or one while you're in debt."
   }
 }

@@ -2,16 +2,27 @@
 import server/rules
 import server/saved_state
 import server/store
+import ./floor { Floor, WheelId }
+import ./layout { Shelf }
+import ./life { Life }
 import ./makers { Maker, Name }
 import ./refusal { Refusal }
 
 const max_makers = 10_000
 
-pub type State { pub readonly makers: store.Table<Name, Maker> = store.Table(max_rows: max_makers) }
+pub type State {
+  pub readonly today: Int = 1,
+  pub readonly makers: store.Table<Name, Maker> = store.Table(max_rows: max_makers),
+  pub floor: Floor = Floor.new(),
+  wheels_made: Int = 0,
+  lives: store.Table<WheelId, Life> = store.Table(),  // of the wheels that are in the cave
+}
 
 pub State is store.Tables
 
 pub const database = saved_state.Database<State>.new()
+
+pub fn State.new() -> State { State {} }
 
 pub State is saved_state.Stored {
   fn rules(_before: State, _after: State, edit _tx: saved_state.Tx) {}
@@ -29,4 +40,25 @@ pub fn State.add_maker(edit self, name: Name, password_hash: Str) {
   if @makers.has(name) { fail Refusal.name_taken }
   if @makers.size() >= max_makers { fail Refusal.too_many_makers }
   @makers.insert(name, Maker { password_hash })
+}
+
+pub fn State.maker(self, name: Name) -> Maker {
+  @makers.get(name) else panic("a member is never removed")
+}
+
+// A charge is a negative payment.
+pub fn State.pay(edit self, name: Name, coins: Int) {
+  var maker = @maker(name)
+  maker.coins += coins
+  @makers.put(name, maker)
+}
+
+// ## Wheels
+
+pub fn State.add_wheel(edit self, owner: Name, shelf: Shelf, life: Life) -> WheelId {
+  wheel = WheelId(@wheels_made + 1)
+  @floor.place(owner, wheel, shelf)
+  @lives.insert(wheel, life)
+  @wheels_made += 1
+  wheel
 }

@@ -5,10 +5,13 @@ import net
 import tasks
 import server/account
 import server/listener
+import ./commands
 import ./door
 import ./makers { Name }
 import ./protocol
 import ./refusal { Refusal }
+import ./state { database }
+import ./views
 
 const max_line_size = 256
 
@@ -34,9 +37,10 @@ pub fn handle_connection(edit connection: listener.Connection) {
       continue
     }
 
-    answer = respond(line) catch e {
+    answer = respond(name, line) catch e {
       match e {
         Refusal(refusal) => "No: {refusal.explanation()}"
+        error.Error(failure) => explain_failure(failure)
       }
     }
 
@@ -82,9 +86,10 @@ fn enter(connection: listener.Connection, words: [Str]) -> Name {
 }
 
 // Returns the reply, or none if the member is leaving.
-fn respond(line: Str) -> Text? {
+fn respond(maker: Name, line: Str) -> Text? {
   match protocol.parse(line) {
-    :help => protocol.help()
+    :query(query) => views.show(database.state(), maker, query)
+    :command(command) => state.change(draft => commands.run(edit draft, maker, command))
     :quit => none
   }
 }

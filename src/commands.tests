@@ -1,0 +1,32 @@
+import ./play { new_cave, play, say }
+
+test "a wheel is made on a free shelf, and shows on the map" {
+  var cave = new_cave()
+  expect say(edit cave, "ann", "make white a1")
+    == "You press wheel #1 and set it on A1. The milk cost 10 coins."
+  expect say(edit cave, "bo", "make blue A1") fails :shelf_taken
+  expect say(edit cave, "bo", "make green a2") fails :usage("make CULTURE SHELF")
+  play(edit cave, "bo", ["make plain a2"])
+  expect cave.maker("ann").coins == 90 and cave.maker("bo").coins == 90
+  expect say(edit cave, "ann", "map").lines()[1].words().list()[..4] == ["A", "@1", "2", "."]
+}
+
+test "only its owner moves a wheel, and only to a free shelf" {
+  var cave = new_cave()
+  play(edit cave, "ann", ["make white a1", "make red a2"])
+  expect say(edit cave, "bo", "move 1 b1") fails :not_your_wheel
+  expect say(edit cave, "ann", "move 1 a2") fails :shelf_taken
+  expect say(edit cave, "ann", "move 3 b1") fails :no_such_wheel
+  expect say(edit cave, "ann", "move #1 b1") == "You carry #1 to B1."
+  play(edit cave, "bo", ["make blue a1"])
+}
+
+test "a member rents four shelves at most, or one while in debt" {
+  var cave = new_cave()
+  play(edit cave, "ann", ["make red a1", "make red a2", "make red a3", "make red a4"])
+  expect say(edit cave, "ann", "make red a5") fails :no_more_shelves
+
+  cave.pay("bo", -500)
+  play(edit cave, "bo", ["make red b1"])
+  expect say(edit cave, "bo", "make red b2") fails :no_more_shelves
+}

@@ -1,0 +1,3 @@
+// The rind molds.
+
+pub type Mold = white | blue | red | grey
