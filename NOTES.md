@@ -2,7 +2,7 @@
 
 ## Open questions
 - **What does a swap exchange?** SPEC.md says that it leaves each wheel on exactly one shelf, so here the two wheels trade shelves, and each keeps its owner.
-- **Should the cave wait for absent players?** Here it doesn't. Days pass whenever the server runs, at a pace that its operator sets, and none pass while it's stopped.
+- **Should the cave wait for absent players?** Here it doesn't. Days pass whenever the server runs, at a pace that its operator sets, and however long it's stopped, only one night passes.
 
 ## Rules that must always hold
 1. My cheese's grade follows from its recorded conditions and care. Whose it is makes no difference.

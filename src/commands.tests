@@ -8,7 +8,7 @@ test "a wheel is made on a free shelf, and shows on the map" {
   expect say(edit cave, "bo", "make green a2") fails :usage("make CULTURE SHELF")
   play(edit cave, "bo", ["make plain a2"])
   expect cave.maker("ann").coins == 90 and cave.maker("bo").coins == 90
-  expect say(edit cave, "ann", "map").lines()[1].words().list()[..4] == ["A", "@1", "2", "."]
+  expect say(edit cave, "ann", "map").lines()[1].words().list()[..4] == ["A", "@1w", "2", "."]
 }
 
 test "only its owner moves a wheel, and only to a free shelf" {

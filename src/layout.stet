@@ -25,6 +25,11 @@ pub fn parse_shelf(name: Str) -> Shelf? {
   Shelf { row, bay: try Bay.of(try name.bytes[1..].parse_digits(10)) }
 }
 
+// Side by side, or across the aisle. A diagonal is too far.
+pub fn Shelf.is_next_to(self, other: Shelf) -> Bool {
+  (@row - other.row).abs() + (@bay - other.bay).abs() == 1
+}
+
 pub fn Shelf.is_by_a_wall(self) -> Bool { @row == 0 or @row == row_count - 1 }
 
 pub fn Shelf.is_in_the_draft(self) -> Bool { @bay <= 3 }
@@ -35,6 +40,8 @@ pub type Celsius = Int where 0 <= it <= 30
 pub type Percent = Int where 0 <= it <= 100
 
 pub data Climate { temperature: Celsius, humidity: Percent }
+
+pub fn Climate.reading(self) -> Text { "{@temperature}C {@humidity}%" }
 
 // The air at a shelf when there are no wheels near it.
 pub fn Shelf.bare_climate(self) -> Climate {

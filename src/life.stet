@@ -1,5 +1,99 @@
-// A wheel's record. It says nothing about who owns the wheel.
-import ./molds { Mold }
+// A wheel's record, and the condition that follows from it. Nothing here knows who owns the wheel.
+// The condition isn't stored, so it can't disagree with the record.
+import ./layout { Climate, Percent, Shelf }
+import ./molds { Mold, Molds }
 
-// A plain wheel has no starter culture.
-pub data Life { culture: Mold?, made_on: Int }
+pub data Care { is_turned: Bool = false }
+
+// One day, and the night after it.
+pub data Day { care: Care, shelf: Shelf, climate: Climate }
+
+// A plain wheel has no starter culture. `days[0]` is day `made_on` of the cave.
+pub data Life { culture: Mold?, made_on: Int, days: List<Day> = [], care_today: Care = Care {} }
+
+pub fn Life.end_day(edit self, shelf: Shelf, climate: Climate) {
+  @days.push(Day { care: @care_today, shelf, climate })
+  @care_today = Care {}
+}
+
+// The water in the paste, in thousandths of its weight.
+const driest = 250
+const freshest = 600
+pub type Moisture = Int where driest <= it <= freshest
+
+pub data Condition {
+  rind: Molds,
+  moisture: Moisture = freshest,
+  ripeness: Int = 0,  // the sum of its nights' temperatures
+  sag: Int = 0,       // from lying on one face too long
+  cracks: Int = 0,    // from drying too fast while young
+  nights_unturned: Int = 0,
+}
+
+const starter_cover = 50
+pub const nights_between_turns = 3
+
+fn fresh_wheel(culture: Mold?) -> Condition {
+  Condition { rind: molds.each_mold(mold => if culture == mold { starter_cover } else { 0 }) }
+}
+
+pub fn Life.condition(self) -> Condition {
+  // A wheel has no mold but its starter culture.
+  claim every mold: Mold {
+    if result.rind.of(mold) > 0 { @culture == mold }
+  }
+
+  var condition = fresh_wheel(@culture)
+  for day in @days {
+    invariant every mold: Mold {
+      if condition.rind.of(mold) > 0 { @culture == mold }
+    }
+
+    condition = condition.after(day)
+  }
+
+  condition
+}
+
+// The condition on each morning, from the day that it was made until today.
+pub fn Life.mornings(self) -> List<Condition> {
+  var mornings: List<Condition> = [fresh_wheel(@culture)]
+  for at, day in @days { mornings.push(mornings[at].after(day)) }
+  mornings
+}
+
+fn Condition.after(self, day: Day) -> Condition {
+  claim every mold: Mold {
+    if result.rind.of(mold) > 0 { @rind.of(mold) > 0 }
+  }
+
+  nights_unturned = if day.care.is_turned { 1 } else { @nights_unturned + 1 }
+  is_cracking = day.climate.humidity < 80 and @moisture > 520
+  Condition {
+    rind: @rind.grown(mold => pace(mold, day.climate)),
+    moisture: @moisture - @moisture_lost(day.climate),
+    ripeness: @ripeness + day.climate.temperature,
+    sag: @sag + if nights_unturned > nights_between_turns { @softness() } else { 0 },
+    cracks: @cracks + if is_cracking { 1 } else { 0 },
+    nights_unturned,
+  }
+}
+
+fn pace(mold: Mold, climate: Climate) -> Percent { mold.vigor * mold.comfort(climate) / 100 }
+
+fn Condition.moisture_lost(self, climate: Climate) -> Int {
+  claim 0 <= result <= @moisture - driest
+
+  (@moisture - driest) * (102 - climate.humidity) / 650
+}
+
+// From 3 for a fresh wheel to 0 for a hard one. A softer wheel sags faster, and gives off more
+// moisture.
+pub fn Condition.softness(self) -> Int { (@moisture - driest) / 100 }
+
+// Whether it would sag tonight.
+pub fn Life.wants_turning(self) -> Bool {
+  condition = @condition()
+  is_due = condition.nights_unturned >= nights_between_turns and condition.softness() > 0
+  is_due and not @care_today.is_turned
+}

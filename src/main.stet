@@ -1,4 +1,4 @@
-// cave --listen HOST:PORT [--data DIR]
+// cave --listen HOST:PORT [--data DIR] [--day DURATION]
 //
 // The Shared Cheese Cave, a game that players reach with a line-by-line client such as nc.
 import cli
@@ -6,17 +6,22 @@ import net
 import system
 import tasks
 import server/account
+import server/jobs
 import server/listener
 import server/saved_state
+import ./night
 import ./state { database }
 import ./talk
+
+type DayLength = Duration where it >= 100ms, "has to be at least 100ms"
 
 data Options is cli.Cli {
   listen: net.Address,  // where players connect
   data: cli.File?,      // the folder that holds the cave (data by default)
+  day: DayLength = 1m,  // how long a day in the cave lasts
 }
 
-fn serve(address: net.Address) {
+fn serve(address: net.Address, day: DayLength) {
   has_listened = listener.serve(
     address.host,
     address.port,
@@ -24,6 +29,7 @@ fn serve(address: net.Address) {
     port => Console.line("listening on {address.line_with_port(port)}"),
     connection => talk.handle_connection(edit connection),
     talk.send_goodbye,
+    background: () => jobs.every(database, "night", day, (state, _) => night.pass(edit state)),
   )
   if not has_listened { tasks.quit(1) }
 }
@@ -35,7 +41,7 @@ fn main() {
   data: Path = options.data?.path() else "data"
   with saved_state.Store = database.open_in(data, saved_state.Options {}) {
     with account.LoginCache = account.MemoryLoginCache.new() {
-      database.upkeep().run(() => serve(options.listen))
+      database.upkeep().run(() => serve(options.listen, options.day))
     }
   }
 }

@@ -1,12 +1,12 @@
 // These tests run the real main on a simulated network, disk and clock.
 import tasks
 import server/scenarios { checkpoint, power_loss, send_sigterm, start, write_bytes }
-import server/scenarios { write_bytes_until }
+import server/scenarios { kill, move_clock, wait, write_bytes_until }
 
 with scenarios
 
 fn with_server(scenario: fn()) {
-  scenarios.run(main, settings: ["--listen", "127.0.0.1:8090"], scenario)
+  scenarios.run(main, settings: ["--listen", "127.0.0.1:8090", "--day", "1h"], scenario)
 }
 
 // Sends text on the named connection, which stays open, and returns all up to the end of a reply.
@@ -27,6 +27,13 @@ fn knock(connection: Str, line: Str) -> Text {
 fn join(names: [Str]) {
   for name in names {
     expect knock(name, "join {name} curds-and-whey").starts_with("Welcome")
+  }
+}
+
+fn sleep_through(nights: Int) {
+  for _ in 0..nights {
+    move_clock(1h)
+    wait(3s)
   }
 }
 
@@ -81,6 +88,22 @@ test "when two members reach for one shelf at once, only one gets it" {
     })
 
     expect [moved, made].count(reply => reply == "No: there's already a wheel on that shelf.") == 1
+  })
+}
+
+test "days pass while the server runs, and a long stop costs one night" {
+  with_server(() => {
+    join(["ann"])
+    _ = send("ann", "make white a1")
+    sleep_through(2)
+    expect send("ann", "look 1").contains("It's 2 days old.")
+
+    kill()
+    move_clock(50h)
+    start([])
+    wait(3s)
+    _ = knock("again", "login ann curds-and-whey")
+    expect send("again", "look 1").contains("It's 3 days old.")
   })
 }
 

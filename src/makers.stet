@@ -5,6 +5,7 @@ pub type Name = Text where 2 <= it.size <= 16 and it.bytes.all(byte => byte is '
 
 const starting_coins = 100
 pub const milk_price = 10
+pub const nightly_rent = 1
 pub const max_shelves = 4
 
 pub data Maker { password_hash: Text, coins: Int = starting_coins }

@@ -1,6 +1,7 @@
 // Helpers for tests that play the game on a State, with no server.
 import ./commands
 import ./makers { Name }
+import ./night
 import ./protocol
 import ./state { State }
 import ./views
@@ -28,4 +29,8 @@ pub fn say(edit cave: State, maker: Name, line: Str) -> Text {
 
 pub fn play(edit cave: State, maker: Name, lines: [Str]) {
   for line in lines { _ = say(edit cave, maker, line) }
+}
+
+pub fn pass_nights(edit cave: State, count: Int) {
+  for _ in 0..count { night.pass(edit cave) }
 }

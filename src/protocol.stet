@@ -5,17 +5,20 @@ import ./layout { Shelf, parse_shelf }
 import ./molds { Mold }
 import ./refusal { Refusal }
 
-table Verb | arguments: Str  | purpose: Str {
-  map      | ""              | "see who is on which shelf"
-  make     | "CULTURE SHELF" | "press a wheel: white, blue, red, grey or plain"
-  move     | "WHEEL SHELF"   | "carry your wheel to a free shelf"
-  help     | ""              | "list these commands"
-  quit     | ""              | "leave (your wheels go on aging)"
+table Verb | arguments: Str   | purpose: Str {
+  map      | ""               | "see who is on which shelf"
+  look     | "WHEEL or SHELF" | "look closely at any wheel or shelf"
+  diary    | "WHEEL"          | "read a wheel's record, day by day"
+  make     | "CULTURE SHELF"  | "press a wheel: white, blue, red, grey or plain"
+  turn     | "WHEEL"          | "turn your wheel, at least every third day"
+  move     | "WHEEL SHELF"    | "carry your wheel to a free shelf"
+  help     | ""               | "list these commands"
+  quit     | ""               | "leave (your wheels go on aging)"
 }
 
-pub type Query = help | map
+pub type Query = help | map | wheel(WheelId) | shelf(Shelf) | diary(WheelId)
 
-pub type Command = make(culture: Mold?, shelf: Shelf) | move(WheelId, Shelf)
+pub type Command = make(culture: Mold?, shelf: Shelf) | turn(WheelId) | move(WheelId, Shelf)
 
 pub type Request = query(Query) | command(Command) | quit
 
@@ -35,8 +38,12 @@ pub fn parse(line: Str) -> Request {
 fn parse_arguments(verb: Verb, words: [Str]) -> Request? {
   match (verb, words) {
     (:map, []) => :query(:map)
+    (:look, [word]) if parse_shelf(word) is some(shelf) => :query(:shelf(shelf))
+    (:look, [wheel]) => :query(:wheel(try parse_wheel(wheel)))
+    (:diary, [wheel]) => :query(:diary(try parse_wheel(wheel)))
     (:make, ["plain", shelf]) => :command(:make(none, try parse_shelf(shelf)))
     (:make, [mold, shelf]) => :command(:make(try Mold.from_name(mold), try parse_shelf(shelf)))
+    (:turn, [wheel]) => :command(:turn(try parse_wheel(wheel)))
     (:move, [wheel, shelf]) => :command(:move(try parse_wheel(wheel), try parse_shelf(shelf)))
     (:help, []) => :query(:help)
     (:quit, []) => :quit

@@ -13,6 +13,7 @@ pub type Refusal =
   | not_your_wheel
   | shelf_taken
   | no_more_shelves
+  | already_done
 
 pub fn Refusal.explanation(self) -> Text {
   match self {
@@ -27,5 +28,6 @@ pub fn Refusal.explanation(self) -> Text {
     :not_your_wheel => "that wheel isn't yours."
     :shelf_taken => "there's already a wheel on that shelf."
     :no_more_shelves => "you may rent {makers.max_shelves} shelves, or one while you're in debt."
+    :already_done => "you've done that to this wheel today."
   }
 }

@@ -2,6 +2,7 @@
 import server/rules
 import server/saved_state
 import server/store
+import ./air { Presence }
 import ./floor { Floor, WheelId }
 import ./layout { Shelf }
 import ./life { Life }
@@ -25,6 +26,8 @@ pub const database = saved_state.Database<State>.new()
 pub fn State.new() -> State { State {} }
 
 pub State is saved_state.Stored {
+  keeps_jobs = true
+
   fn rules(_before: State, _after: State, edit _tx: saved_state.Tx) {}
 }
 
@@ -33,6 +36,8 @@ pub State is saved_state.Stored {
 pub fn change(apply: pure fn(edit State) -> Text fails Refusal uses nothing) -> Text {
   database.change(rules.no_caller(), (state, _) => apply(edit state))
 }
+
+pub fn State.begin_next_day(edit self) { @today += 1 }
 
 // ## Makers
 
@@ -61,4 +66,17 @@ pub fn State.add_wheel(edit self, owner: Name, shelf: Shelf, life: Life) -> Whee
   @lives.insert(wheel, life)
   @wheels_made += 1
   wheel
+}
+
+pub fn State.life(self, wheel: WheelId) -> Life {
+  @lives.get(wheel) else panic("a wheel that's on a shelf has a record")
+}
+
+pub fn State.set_life(edit self, wheel: WheelId, life: Life) { @lives.put(wheel, life) }
+
+// Every wheel in the cave, oldest first.
+pub fn State.presences(self) -> List<Presence> {
+  @floor.spots.keys().sorted().map(wheel => {
+    Presence { wheel, shelf: @floor.spots[wheel].shelf, condition: @life(wheel).condition() }
+  })
 }

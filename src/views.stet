@@ -1,13 +1,24 @@
 // What a member can look at. Nothing here changes the cave.
+import unicode
+import ./air
+import ./floor { WheelId }
 import ./layout { Shelf }
+import ./life { Care, Life }
 import ./makers { Name }
 import ./protocol { Query }
 import ./state { State }
+import ./wording
 
 pub fn show(state: State, maker: Name, query: Query) -> Text {
   match query {
     :help => protocol.help()
     :map => map(state, maker)
+    :wheel(wheel) => look_at_wheel(state, wheel)
+    :shelf(shelf) => look_at_shelf(state, shelf)
+    :diary(wheel) => {
+      _ = state.floor.spot_of(wheel)
+      diary(state.life(wheel))
+    }
   }
 }
 
@@ -23,10 +34,47 @@ fn map(state: State, maker: Name) -> Text {
     }
   }
 
-  "{text}\n{"  door: cool, dry, drafty".pad_end(56)}back: mild and damp\n@ marks your wheels."
+  text.add("\n{"  door: cool, dry, drafty".pad_end(55)}back: mild and damp")
+  text + "\nYour wheels have an @. A letter is the main mold: white, blue, red or grey."
 }
 
 fn map_cell(state: State, maker: Name, shelf: Shelf) -> Text {
   wheel = state.floor.wheel_on(shelf) else return "."
-  if state.floor.spots[wheel].owner == maker { "@{wheel}" } else { "{wheel}" }
+  mark = if state.floor.spots[wheel].owner == maker { "@" } else { "" }
+  main_mold = state.life(wheel).condition().rind.visible().first()
+  "{mark}{wheel}{main_mold?.name[..1] else ""}"
+}
+
+fn look_at_wheel(state: State, wheel: WheelId) -> Text {
+  spot = state.floor.spot_of(wheel)
+  life = state.life(wheel)
+  condition = life.condition()
+  age = life.days.size.with_noun("day", "days")
+  var lines: List<Text> = [
+    "#{wheel} is {spot.owner}'s, on {spot.shelf}. It's {age} old.",
+    "Starter: {life.culture?.name else "plain"}. Rind: {wording.growth(condition.rind)}.",
+    "It looks {wording.shape(condition)}.",
+  ]
+  if life.wants_turning() { lines.push("It wants turning today.") }
+  lines.join("\n")
+}
+
+fn look_at_shelf(state: State, shelf: Shelf) -> Text {
+  climate = air.climate_at(shelf, state.presences())
+  text = "{shelf} is {wording.place(shelf)}. Its air is {climate.reading()}."
+  wheel = state.floor.wheel_on(shelf) else return "{text}\nIt's free."
+  "{text}\n{look_at_wheel(state, wheel)}"
+}
+
+fn diary(life: Life) -> Text {
+  var rows: List<List<Text>> = [["day", "shelf", "air", "care"]]
+  for at, day in life.days {
+    rows.push(["{life.made_on + at}", "{day.shelf}", day.climate.reading(), care_text(day.care)])
+  }
+
+  unicode.format_table(rows, [:right, :left, :right])
+}
+
+fn care_text(care: Care) -> Text {
+  if care.is_turned { "turned" } else { "" }
 }

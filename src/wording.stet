@@ -1,0 +1,42 @@
+// Phrases that several replies share.
+import ./layout { Shelf }
+import ./life { Condition }
+import ./molds { Mold, Molds }
+
+// Joins items as in "a, b and c".
+pub fn listed(items: [Text]) -> Text {
+  [.., last] = items else return ""
+  if items.size == 1 { last } else { "{items[..items.size - 1].join(", ")} and {last}" }
+}
+
+expect listed(["a"]) == "a" and listed(["a", "b", "c"]) == "a, b and c"
+
+pub fn percent(thousandths: Int) -> Text { "{thousandths / 10}%" }
+
+pub fn growth(growth: Molds) -> Text {
+  present = Mold.all.filter(mold => growth.of(mold) > 0).sorted_by(mold => -growth.of(mold))
+  if present.is_empty() { return "clean" }
+  listed(present.map(mold => {
+    cover = growth.of(mold)
+    if cover < 10 { "a trace of {mold.name}" } else { "{percent(cover)} {mold.name}" }
+  }))
+}
+
+expect growth(Molds { white: 3, red: 615 }) == "61% red and a trace of white"
+
+pub fn shape(condition: Condition) -> Text {
+  form = match condition.sag {
+    0 => "even"
+    1..=9 => "a little lopsided"
+    else => "badly slumped"
+  }
+
+  if condition.cracks == 0 { return form }
+  "{form}, with {condition.cracks.with_noun("crack", "cracks")}"
+}
+
+pub fn place(shelf: Shelf) -> Str {
+  if shelf.is_in_the_draft() { return "in the draft from the door" }
+  if shelf.is_in_a_damp_corner() { return "in a damp corner" }
+  if shelf.bay >= 9 { "toward the back" } else { "in the middle of the cave" }
+}
