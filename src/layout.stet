@@ -16,6 +16,15 @@ pub Shelf is Shown {
   fn text(self) -> Text { "{row_letter(@row)}{@bay}" }
 }
 
+pub fn all_shelves() -> List<Shelf> {
+  var shelves = List<Shelf>()
+  for row in 0..row_count {
+    for bay in 1..=bay_count { shelves.push(Shelf { row, bay }) }
+  }
+
+  shelves
+}
+
 pub fn row_letter(row: Row) -> Char { Char('A' + u8(row)) }
 
 // Reads a name such as "c4".

@@ -1,18 +1,26 @@
 // A wheel's record, and the condition that follows from it. Nothing here knows who owns the wheel.
 // The condition isn't stored, so it can't disagree with the record.
+import ./floor { WheelId }
 import ./layout { Climate, Percent, Shelf }
 import ./molds { Mold, Molds }
 
 pub data Care { is_turned: Bool = false }
 
+pub type Source = air(WheelId, Shelf) | board(Shelf)
+pub data Arrival { source: Source, spores: Molds }
+
 // One day, and the night after it.
-pub data Day { care: Care, shelf: Shelf, climate: Climate }
+pub data Day { care: Care, shelf: Shelf, climate: Climate, arrivals: List<Arrival> }
+
+spec fn Day.brings(self, mold: Mold) -> Bool {
+  any arrival in @arrivals { arrival.spores.of(mold) > 0 }
+}
 
 // A plain wheel has no starter culture. `days[0]` is day `made_on` of the cave.
 pub data Life { culture: Mold?, made_on: Int, days: List<Day> = [], care_today: Care = Care {} }
 
-pub fn Life.end_day(edit self, shelf: Shelf, climate: Climate) {
-  @days.push(Day { care: @care_today, shelf, climate })
+pub fn Life.end_day(edit self, shelf: Shelf, climate: Climate, arrivals: [Arrival]) {
+  @days.push(Day { care: @care_today, shelf, climate, arrivals })
   @care_today = Care {}
 }
 
@@ -37,16 +45,20 @@ fn fresh_wheel(culture: Mold?) -> Condition {
   Condition { rind: molds.each_mold(mold => if culture == mold { starter_cover } else { 0 }) }
 }
 
+spec fn Life.has_met(self, mold: Mold, nights: Int) -> Bool {
+  @culture == mold or any at in 0..min(nights, @days.size) { @days[at].brings(mold) }
+}
+
 pub fn Life.condition(self) -> Condition {
-  // A wheel has no mold but its starter culture.
+  // A wheel has no mold but its starter culture and those whose arrival is in its record.
   claim every mold: Mold {
-    if result.rind.of(mold) > 0 { @culture == mold }
+    if result.rind.of(mold) > 0 { @has_met(mold, @days.size) }
   }
 
   var condition = fresh_wheel(@culture)
-  for day in @days {
+  for at, day in @days {
     invariant every mold: Mold {
-      if condition.rind.of(mold) > 0 { @culture == mold }
+      if condition.rind.of(mold) > 0 { @has_met(mold, at) }
     }
 
     condition = condition.after(day)
@@ -64,19 +76,36 @@ pub fn Life.mornings(self) -> List<Condition> {
 
 fn Condition.after(self, day: Day) -> Condition {
   claim every mold: Mold {
-    if result.rind.of(mold) > 0 { @rind.of(mold) > 0 }
+    if result.rind.of(mold) > 0 { @rind.of(mold) > 0 or day.brings(mold) }
   }
 
   nights_unturned = if day.care.is_turned { 1 } else { @nights_unturned + 1 }
   is_cracking = day.climate.humidity < 80 and @moisture > 520
   Condition {
-    rind: @rind.grown(mold => pace(mold, day.climate)),
+    rind: @rind.grown(mold => pace(mold, day.climate)).crowded_with(day.spores()),
     moisture: @moisture - @moisture_lost(day.climate),
     ripeness: @ripeness + day.climate.temperature,
     sag: @sag + if nights_unturned > nights_between_turns { @softness() } else { 0 },
     cracks: @cracks + if is_cracking { 1 } else { 0 },
     nights_unturned,
   }
+}
+
+fn Day.spores(self) -> Molds {
+  claim every mold: Mold {
+    if result.of(mold) > 0 { @brings(mold) }
+  }
+
+  var spores = Molds {}
+  for arrival in @arrivals {
+    invariant every mold: Mold {
+      if spores.of(mold) > 0 { @brings(mold) }
+    }
+
+    spores = spores.crowded_with(arrival.spores)
+  }
+
+  spores
 }
 
 fn pace(mold: Mold, climate: Climate) -> Percent { mold.vigor * mold.comfort(climate) / 100 }

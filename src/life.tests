@@ -3,7 +3,7 @@ fn aged(culture: Mold?, nights: Int, climate: Climate, turns: Int = 1) -> Life {
   var life = Life { culture, made_on: 1 }
   for night in 0..nights {
     life.care_today.is_turned = night % turns == 0
-    life.end_day(Shelf { row: 0, bay: 1 }, climate)
+    life.end_day(Shelf { row: 0, bay: 1 }, climate, [])
   }
 
   life

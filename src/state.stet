@@ -7,7 +7,9 @@ import ./floor { Floor, WheelId }
 import ./layout { Shelf }
 import ./life { Life }
 import ./makers { Maker, Name }
+import ./molds { Molds }
 import ./refusal { Refusal }
+import ./spread
 
 const max_makers = 10_000
 
@@ -15,6 +17,7 @@ pub type State {
   pub readonly today: Int = 1,
   pub readonly makers: store.Table<Name, Maker> = store.Table(max_rows: max_makers),
   pub floor: Floor = Floor.new(),
+  boards: store.Table<Shelf, Molds> = store.Table(),  // those that have changed
   wheels_made: Int = 0,
   lives: store.Table<WheelId, Life> = store.Table(),  // of the wheels that are in the cave
 }
@@ -56,6 +59,16 @@ pub fn State.pay(edit self, name: Name, coins: Int) {
   var maker = @maker(name)
   maker.coins += coins
   @makers.put(name, maker)
+}
+
+// ## Boards
+
+pub fn State.board(self, shelf: Shelf) -> Molds {
+  @boards.get(shelf) else spread.original_board(shelf)
+}
+
+pub fn State.set_board(edit self, shelf: Shelf, board: Molds) {
+  if board != @board(shelf) { @boards.put(shelf, board) }
 }
 
 // ## Wheels

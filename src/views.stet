@@ -3,8 +3,9 @@ import unicode
 import ./air
 import ./floor { WheelId }
 import ./layout { Shelf }
-import ./life { Care, Life }
+import ./life { Arrival, Care, Life }
 import ./makers { Name }
+import ./molds { Mold }
 import ./protocol { Query }
 import ./state { State }
 import ./wording
@@ -61,15 +62,17 @@ fn look_at_wheel(state: State, wheel: WheelId) -> Text {
 
 fn look_at_shelf(state: State, shelf: Shelf) -> Text {
   climate = air.climate_at(shelf, state.presences())
-  text = "{shelf} is {wording.place(shelf)}. Its air is {climate.reading()}."
+  board = wording.growth(state.board(shelf))
+  text = "{shelf} is {wording.place(shelf)}. Air: {climate.reading()}. Board: {board}."
   wheel = state.floor.wheel_on(shelf) else return "{text}\nIt's free."
   "{text}\n{look_at_wheel(state, wheel)}"
 }
 
 fn diary(life: Life) -> Text {
-  var rows: List<List<Text>> = [["day", "shelf", "air", "care"]]
+  var rows: List<List<Text>> = [["day", "shelf", "air", "care", "spores"]]
   for at, day in life.days {
-    rows.push(["{life.made_on + at}", "{day.shelf}", day.climate.reading(), care_text(day.care)])
+    (air_text, spores) = (day.climate.reading(), day.arrivals.map(arrival_text).join("; "))
+    rows.push(["{life.made_on + at}", "{day.shelf}", air_text, care_text(day.care), spores])
   }
 
   unicode.format_table(rows, [:right, :left, :right])
@@ -77,4 +80,12 @@ fn diary(life: Life) -> Text {
 
 fn care_text(care: Care) -> Text {
   if care.is_turned { "turned" } else { "" }
+}
+
+fn arrival_text(arrival: Arrival) -> Text {
+  names = Mold.all.filter(mold => arrival.spores.of(mold) > 0).map(mold => mold.name).join("+")
+  match arrival.source {
+    :air(wheel, _) => "{names} by air from #{wheel}"
+    :board(_) => "{names} from the board"
+  }
 }

@@ -1,0 +1,71 @@
+// How mold gets from one place to another.
+import ./air { Presence }
+import ./layout { Percent, Shelf }
+import ./life { Arrival }
+import ./molds { Mold, Molds }
+
+// The part of a source's mold that reaches a wheel in one night.
+const upwind_share: Percent = 1
+const sideways_share: Percent = 2
+const downwind_share: Percent = 3
+const board_share: Percent = 3
+
+// The draft blows from the door toward the back.
+fn air_share(from: Shelf, to: Shelf) -> Percent {
+  if from.bay == to.bay { return sideways_share }
+  if from.bay < to.bay { downwind_share } else { upwind_share }
+}
+
+spec fn comes_from(spores: Molds, source: Molds) -> Bool {
+  every mold: Mold { spores.of(mold) <= source.of(mold) }
+}
+
+spec fn is_real(arrival: Arrival, shelf: Shelf, board: Molds, wheels: [Presence]) -> Bool {
+  match arrival.source {
+    :board(at) => at == shelf and comes_from(arrival.spores, board)
+    :air(wheel, at) => any other in wheels {
+      other.wheel == wheel
+        and other.shelf == at
+        and at != shelf
+        and -1 <= at.row - shelf.row <= 1
+        and -1 <= at.bay - shelf.bay <= 1
+        and (at.row == shelf.row or at.bay == shelf.bay)
+        and comes_from(arrival.spores, other.condition.rind)
+    }
+  }
+}
+
+// The spores that settle overnight on the wheel at `shelf`.
+pub fn arrivals_at(shelf: Shelf, board: Molds, wheels: [Presence]) -> List<Arrival> {
+  // Each arrival names its own board or a wheel next to it, which really has that much mold.
+  claim every arrival in result { is_real(arrival, shelf, board, wheels) }
+
+  var arrivals: List<Arrival> = [
+    Arrival { source: :board(shelf), spores: board.share(board_share) },
+  ]
+  for other in wheels {
+    invariant every arrival in arrivals { is_real(arrival, shelf, board, wheels) }
+
+    if not other.shelf.is_next_to(shelf) { continue }
+    spores = other.condition.rind.share(air_share(other.shelf, shelf))
+    arrivals.push(Arrival { source: :air(other.wheel, other.shelf), spores })
+  }
+
+  arrivals.filter(arrival => arrival.spores.total() > 0)
+}
+
+// The boards in the damp corners were grey with wild mold before any member came.
+pub fn original_board(shelf: Shelf) -> Molds {
+  if shelf.is_in_a_damp_corner() { Molds { grey: 600 } } else { Molds {} }
+}
+
+// A board after a night under `rind`, which is clean if the shelf is free. Its mold fades, except
+// in a damp corner.
+pub fn board_after_night(shelf: Shelf, board: Molds, rind: Molds) -> Molds {
+  claim every mold: Mold {
+    if result.of(mold) > 0 { board.of(mold) > 0 or rind.of(mold) > 0 }
+  }
+
+  lasting = if shelf.is_in_a_damp_corner() { board } else { board.share(90) }
+  lasting.crowded_with(rind.share(10))
+}

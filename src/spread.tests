@@ -1,0 +1,41 @@
+import ./floor { WheelId }
+import ./play { new_cave, pass_nights, play, say }
+import ./state { State }
+
+fn rind(cave: State, wheel: Int) -> Molds { cave.life(WheelId(wheel)).condition().rind }
+
+test "mold drifts to the next shelf, most of all downwind, and not across a diagonal" {
+  var cave = new_cave()
+  play(edit cave, "ann", ["make blue c6"])
+  play(edit cave, "bo", ["make plain c5", "make plain c7"])
+  pass_nights(edit cave, 6)
+  expect 0 < rind(cave, 2).blue < rind(cave, 3).blue
+  expect say(edit cave, "bo", "diary 3").contains("blue by air from #1")
+
+  var apart = new_cave()
+  play(edit apart, "ann", ["make blue c6", "make plain d7", "make plain c8"])
+  pass_nights(edit apart, 20)
+  expect rind(apart, 2) == Molds {} and rind(apart, 3) == Molds {}
+}
+
+test "a board passes mold to its next wheel, until the mold fades" {
+  nights_empty = each(0, 40)
+  var cave = new_cave()
+  play(edit cave, "ann", ["make white c6"])
+  pass_nights(edit cave, 8)
+  play(edit cave, "ann", ["move 1 f1"])
+  expect say(edit cave, "bo", "look c6").contains("% white")
+
+  pass_nights(edit cave, nights_empty)
+  play(edit cave, "bo", ["make plain c6"])
+  pass_nights(edit cave, 2)
+  expect (rind(cave, 2).white > 0) == (nights_empty == 0)
+}
+
+test "the wild grey in a damp corner never fades" {
+  var cave = new_cave()
+  pass_nights(edit cave, 50)
+  play(edit cave, "ann", ["make plain a12"])
+  pass_nights(edit cave, 10)
+  expect rind(cave, 1).visible() == [:grey]
+}
