@@ -4,15 +4,27 @@ import ./floor { WheelId }
 import ./layout { Shelf }
 import ./life { Life }
 import ./makers { Name }
-import ./molds { Mold }
+import ./molds { Mold, Molds }
 import ./protocol { Command }
 import ./refusal { Refusal }
+import ./spread
 import ./state { State }
+import ./wording
 
 pub fn run(edit state: State, maker: Name, command: Command) -> Text {
   match command {
     :make(culture, shelf) => make(edit state, maker, culture, shelf)
     :turn(wheel) => turn(edit state, maker, wheel)
+    :wash(wheel) => wash(edit state, maker, wheel)
+    :rinse => {
+      state.set_brush(maker, Molds {})
+      "You scald your brush. It's clean."
+    }
+    :scrub(wheel) => {
+      shelf = state.floor.own_shelf(maker, wheel)
+      state.set_board(shelf, Molds {})
+      "You scrub the board of {shelf} clean, and set #{wheel} back on it."
+    }
     :move(wheel, shelf) => {
       state.floor.move(maker, wheel, shelf)
       "You carry #{wheel} to {shelf}."
@@ -42,4 +54,13 @@ fn turn(edit state: State, maker: Name, wheel: WheelId) -> Text {
   life.care_today.is_turned = true
   state.set_life(wheel, life)
   "You turn #{wheel} onto its other face."
+}
+
+fn wash(edit state: State, maker: Name, wheel: WheelId) -> Text {
+  var life = own_life(state, maker, wheel), brush = state.maker(maker).brush
+  if life.care_today.wash is not none { fail Refusal.already_done }
+  life.care_today.wash = spread.brush_over(edit brush, life.condition().rind)
+  state.set_life(wheel, life)
+  state.set_brush(maker, brush)
+  "You wash #{wheel} with brine. Your brush is now: {wording.growth(brush)}."
 }

@@ -1,4 +1,4 @@
-import ./play { new_cave, play, say }
+import ./play { new_cave, pass_nights, play, say }
 
 test "a wheel is made on a free shelf, and shows on the map" {
   var cave = new_cave()
@@ -29,4 +29,18 @@ test "a member rents four shelves at most, or one while in debt" {
   cave.pay("bo", -500)
   play(edit cave, "bo", ["make red b1"])
   expect say(edit cave, "bo", "make red b2") fails :no_more_shelves
+}
+
+test "washing feeds a red smear and holds back a white bloom" {
+  var cave = new_cave()
+  play(edit cave, "ann", ["make red a10", "make red f10", "make white a6", "make white f6"])
+  for _ in 0..4 {
+    play(edit cave, "ann", ["wash 1", "rinse", "wash 3", "rinse"])
+    expect say(edit cave, "ann", "wash 1") fails :already_done
+    expect say(edit cave, "bo", "wash 2") fails :not_your_wheel
+    pass_nights(edit cave, 2)
+  }
+
+  rinds = cave.presences().map(presence => presence.condition.rind)
+  expect rinds[0].red > 2 * rinds[1].red and 2 * rinds[2].white < rinds[3].white
 }

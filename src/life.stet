@@ -4,9 +4,10 @@ import ./floor { WheelId }
 import ./layout { Climate, Percent, Shelf }
 import ./molds { Mold, Molds }
 
-pub data Care { is_turned: Bool = false }
+// If it was washed, `wash` has the spores that the brush left on it. Care takes effect overnight.
+pub data Care { is_turned: Bool = false, wash: Molds? = none }
 
-pub type Source = air(WheelId, Shelf) | board(Shelf)
+pub type Source = air(WheelId, Shelf) | board(Shelf) | brush
 pub data Arrival { source: Source, spores: Molds }
 
 // One day, and the night after it.
@@ -19,7 +20,12 @@ spec fn Day.brings(self, mold: Mold) -> Bool {
 // A plain wheel has no starter culture. `days[0]` is day `made_on` of the cave.
 pub data Life { culture: Mold?, made_on: Int, days: List<Day> = [], care_today: Care = Care {} }
 
-pub fn Life.end_day(edit self, shelf: Shelf, climate: Climate, arrivals: [Arrival]) {
+pub fn Life.end_day(edit self, shelf: Shelf, climate: Climate, overnight: [Arrival]) {
+  var arrivals = copy overnight
+  if @care_today.wash is some(spores) and spores.total() > 0 {
+    arrivals.push(Arrival { source: :brush, spores })
+  }
+
   @days.push(Day { care: @care_today, shelf, climate, arrivals })
   @care_today = Care {}
 }
@@ -36,10 +42,12 @@ pub data Condition {
   sag: Int = 0,       // from lying on one face too long
   cracks: Int = 0,    // from drying too fast while young
   nights_unturned: Int = 0,
+  briny_nights: Int = 0,  // how many more nights its last wash will feed a red smear
 }
 
 const starter_cover = 50
 pub const nights_between_turns = 3
+const brine_lasts = 3  // nights
 
 fn fresh_wheel(culture: Mold?) -> Condition {
   Condition { rind: molds.each_mold(mold => if culture == mold { starter_cover } else { 0 }) }
@@ -81,13 +89,17 @@ fn Condition.after(self, day: Day) -> Condition {
 
   nights_unturned = if day.care.is_turned { 1 } else { @nights_unturned + 1 }
   is_cracking = day.climate.humidity < 80 and @moisture > 520
+  is_washed = day.care.wash is not none
+  is_briny = is_washed or @briny_nights > 0
+  rind = if is_washed { @rind.washed() } else { @rind }
   Condition {
-    rind: @rind.grown(mold => pace(mold, day.climate)).crowded_with(day.spores()),
+    rind: rind.grown(mold => pace(mold, day.climate, is_briny)).crowded_with(day.spores()),
     moisture: @moisture - @moisture_lost(day.climate),
     ripeness: @ripeness + day.climate.temperature,
     sag: @sag + if nights_unturned > nights_between_turns { @softness() } else { 0 },
     cracks: @cracks + if is_cracking { 1 } else { 0 },
     nights_unturned,
+    briny_nights: if is_washed { brine_lasts - 1 } else { max(@briny_nights - 1, 0) },
   }
 }
 
@@ -108,7 +120,10 @@ fn Day.spores(self) -> Molds {
   spores
 }
 
-fn pace(mold: Mold, climate: Climate) -> Percent { mold.vigor * mold.comfort(climate) / 100 }
+fn pace(mold: Mold, climate: Climate, is_briny: Bool) -> Percent {
+  vigor = if mold is :red and is_briny { 80 } else { mold.vigor }
+  vigor * mold.comfort(climate) / 100
+}
 
 fn Condition.moisture_lost(self, climate: Climate) -> Int {
   claim 0 <= result <= @moisture - driest

@@ -1,4 +1,5 @@
 // The members of the cooperative.
+import ./molds { Molds }
 
 // A name has only lower-case letters, so it can't pass for another or disturb a terminal.
 pub type Name = Text where 2 <= it.size <= 16 and it.bytes.all(byte => byte is 'a'..='z')
@@ -8,7 +9,7 @@ pub const milk_price = 10
 pub const nightly_rent = 1
 pub const max_shelves = 4
 
-pub data Maker { password_hash: Text, coins: Int = starting_coins }
+pub data Maker { password_hash: Text, coins: Int = starting_coins, brush: Molds = Molds {} }
 
 // A member in debt may still keep one wheel, so that there's always a way back.
 pub fn Maker.shelf_allowance(self) -> Int {

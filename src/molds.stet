@@ -5,7 +5,7 @@ import ./layout { Celsius, Climate, Percent }
 pub table Mold | temperature: Celsius | humidity: Percent | vigor: Percent | coat: Str {
   white        | 10                   | 87                | 75             | "white bloom"
   blue         | 9                    | 88                | 55             | "blue mold"
-  red          | 13                   | 93                | 30             | "red smear"
+  red          | 13                   | 93                | 15             | "red smear"
   grey         | 12                   | 94                | 60             | "grey fur"
 }
 
@@ -52,6 +52,13 @@ pub fn Molds.crowded_with(self, other: Molds) -> Molds {
 
   wanted = max(@total() + other.total(), whole)
   each_mold(mold => (@of(mold) + other.of(mold)) * whole / wanted)
+}
+
+// A wash takes off most of every mold but the red smear, which lives on brine.
+pub fn Molds.washed(self) -> Molds {
+  claim every mold: Mold { result.of(mold) <= @of(mold) }
+
+  Molds { ..@share(40), red: @red }
 }
 
 // How well the air suits a mold.

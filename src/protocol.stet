@@ -11,6 +11,9 @@ table Verb | arguments: Str   | purpose: Str {
   diary    | "WHEEL"          | "read a wheel's record, day by day"
   make     | "CULTURE SHELF"  | "press a wheel: white, blue, red, grey or plain"
   turn     | "WHEEL"          | "turn your wheel, at least every third day"
+  wash     | "WHEEL"          | "brush your wheel with brine: feeds red, checks other molds"
+  rinse    | ""               | "clean your brush, which carries mold between wheels"
+  scrub    | "WHEEL"          | "clean the board under your wheel"
   move     | "WHEEL SHELF"    | "carry your wheel to a free shelf"
   help     | ""               | "list these commands"
   quit     | ""               | "leave (your wheels go on aging)"
@@ -18,7 +21,13 @@ table Verb | arguments: Str   | purpose: Str {
 
 pub type Query = help | map | wheel(WheelId) | shelf(Shelf) | diary(WheelId)
 
-pub type Command = make(culture: Mold?, shelf: Shelf) | turn(WheelId) | move(WheelId, Shelf)
+pub type Command =
+  | make(culture: Mold?, shelf: Shelf)
+  | turn(WheelId)
+  | wash(WheelId)
+  | rinse
+  | scrub(WheelId)
+  | move(WheelId, Shelf)
 
 pub type Request = query(Query) | command(Command) | quit
 
@@ -44,6 +53,9 @@ fn parse_arguments(verb: Verb, words: [Str]) -> Request? {
     (:make, ["plain", shelf]) => :command(:make(none, try parse_shelf(shelf)))
     (:make, [mold, shelf]) => :command(:make(try Mold.from_name(mold), try parse_shelf(shelf)))
     (:turn, [wheel]) => :command(:turn(try parse_wheel(wheel)))
+    (:wash, [wheel]) => :command(:wash(try parse_wheel(wheel)))
+    (:rinse, []) => :command(:rinse)
+    (:scrub, [wheel]) => :command(:scrub(try parse_wheel(wheel)))
     (:move, [wheel, shelf]) => :command(:move(try parse_wheel(wheel), try parse_shelf(shelf)))
     (:help, []) => :query(:help)
     (:quit, []) => :quit

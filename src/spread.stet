@@ -22,6 +22,7 @@ spec fn comes_from(spores: Molds, source: Molds) -> Bool {
 
 spec fn is_real(arrival: Arrival, shelf: Shelf, board: Molds, wheels: [Presence]) -> Bool {
   match arrival.source {
+    :brush => false
     :board(at) => at == shelf and comes_from(arrival.spores, board)
     :air(wheel, at) => any other in wheels {
       other.wheel == wheel
@@ -68,4 +69,17 @@ pub fn board_after_night(shelf: Shelf, board: Molds, rind: Molds) -> Molds {
 
   lasting = if shelf.is_in_a_damp_corner() { board } else { board.share(90) }
   lasting.crowded_with(rind.share(10))
+}
+
+// Draws a brush over a rind, and returns the spores that it leaves there.
+pub fn brush_over(edit brush: Molds, rind: Molds) -> Molds {
+  // A brush leaves only what it carried, and picks up only what's on the rind.
+  claim comes_from(result, old brush)
+  claim every mold: Mold {
+    if brush.of(mold) > 0 { (old brush).of(mold) > 0 or rind.of(mold) > 0 }
+  }
+
+  left_behind = brush.share(25)
+  brush = brush.share(50).crowded_with(rind.share(50))
+  left_behind
 }

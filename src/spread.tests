@@ -39,3 +39,29 @@ test "the wild grey in a damp corner never fades" {
   pass_nights(edit cave, 10)
   expect rind(cave, 1).visible() == [:grey]
 }
+
+test "a brush carries mold across the cave, unless it's rinsed" {
+  is_rinsed = each(false, true)
+  var cave = new_cave()
+  play(edit cave, "ann", ["make blue a5", "make plain f9"])
+  play(edit cave, "bo", ["make plain c9"])
+  pass_nights(edit cave, 5)
+  play(edit cave, "ann", ["wash 1"])
+  if is_rinsed { play(edit cave, "ann", ["rinse"]) }
+  play(edit cave, "ann", ["wash 2"])
+  play(edit cave, "bo", ["wash 3"])
+  pass_nights(edit cave, 1)
+
+  expect (rind(cave, 2) == Molds {}) == is_rinsed
+  expect say(edit cave, "ann", "diary 2").contains("blue from the brush") == not is_rinsed
+  expect rind(cave, 3) == Molds {}
+}
+
+test "a board that's scrubbed before nightfall passes nothing on" {
+  var cave = new_cave()
+  play(edit cave, "ann", ["make plain a12"])
+  expect say(edit cave, "bo", "scrub 1") fails :not_your_wheel
+  play(edit cave, "ann", ["scrub 1"])
+  pass_nights(edit cave, 10)
+  expect rind(cave, 1) == Molds {}
+}

@@ -61,6 +61,10 @@ pub fn State.pay(edit self, name: Name, coins: Int) {
   @makers.put(name, maker)
 }
 
+pub fn State.set_brush(edit self, name: Name, brush: Molds) {
+  @makers.put(name, Maker { ..@maker(name), brush })
+}
+
 // ## Boards
 
 pub fn State.board(self, shelf: Shelf) -> Molds {

@@ -79,7 +79,10 @@ fn diary(life: Life) -> Text {
 }
 
 fn care_text(care: Care) -> Text {
-  if care.is_turned { "turned" } else { "" }
+  var done = List<Text>()
+  if care.is_turned { done.push("turned") }
+  if care.wash is not none { done.push("washed") }
+  done.join(", ")
 }
 
 fn arrival_text(arrival: Arrival) -> Text {
@@ -87,5 +90,6 @@ fn arrival_text(arrival: Arrival) -> Text {
   match arrival.source {
     :air(wheel, _) => "{names} by air from #{wheel}"
     :board(_) => "{names} from the board"
+    :brush => "{names} from the brush"
   }
 }
