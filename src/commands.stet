@@ -29,6 +29,15 @@ pub fn run(edit state: State, maker: Name, command: Command) -> Text {
       state.floor.move(maker, wheel, shelf)
       "You carry #{wheel} to {shelf}."
     }
+    :swap(mine, theirs) => {
+      offer = state.floor.offer(maker, mine, theirs)
+      "{wording.offer(offer)}\nNothing moves until {offer.to.spot.owner} accepts."
+    }
+    :accept(id) => wording.swap(state.floor.accept(maker, id))
+    :decline(id) => {
+      _ = state.floor.decline(maker, id)
+      "Offer {id} is off."
+    }
   }
 }
 

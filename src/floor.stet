@@ -9,12 +9,32 @@ pub type WheelId = distinct Int
 
 pub data Spot { owner: Name, shelf: Shelf }
 
+pub type OfferId = distinct Int
+
+// One side of an offer: a wheel, and its owner and shelf when the offer was made.
+pub data Side { wheel: WheelId, spot: Spot }
+
+// The consent of `from`'s owner to trade just these two shelves. It lapses if either wheel leaves
+// its shelf.
+pub data Offer { id: OfferId, from: Side, to: Side }
+
 // A wheel has one Spot, so it's on exactly one shelf.
-pub type Floor { pub readonly spots: Map<WheelId, Spot> = Map() }
+pub type Floor {
+  pub readonly spots: Map<WheelId, Spot> = Map(),
+  pub readonly offers: List<Offer> = [],
+  offers_made: Int = 0,
+}
   // No shelf holds two wheels.
   // allow(slow-guard): there are only as many wheels as shelves.
   claim every wheel, spot in @spots {
     every other, other_spot in @spots { wheel == other or spot.shelf != other_spot.shelf }
+  }
+
+  // An open offer is between two owners, and describes the wheels as they are now.
+  claim every offer in @offers {
+    offer.from.spot.owner != offer.to.spot.owner
+      and @spots.get(offer.from.wheel) == offer.from.spot
+      and @spots.get(offer.to.wheel) == offer.to.spot
   }
 
 pub Floor is store.Row
@@ -62,12 +82,17 @@ spec fn Floor.differs_only_at(self, before: Floor, wheel: WheelId) -> Bool {
   }
 }
 
+spec fn Floor.has_no_new_offers(self, before: Floor) -> Bool {
+  every offer in @offers { before.offers.has(offer) }
+}
+
 pub fn Floor.place(edit self, maker: Name, wheel: WheelId, shelf: Shelf) {
   require not @spots.has(wheel)
 
   claim succeeds == (old self).is_free(shelf)
   claim if succeeds { @spots.get(wheel) == Spot { owner: maker, shelf } }
   claim @differs_only_at(old self, wheel)
+  claim @has_no_new_offers(old self)
 
   if @wheel_on(shelf) is not none { fail Refusal.shelf_taken }
   @spots[wheel] = Spot { owner: maker, shelf }
@@ -79,8 +104,99 @@ pub fn Floor.move(edit self, maker: Name, wheel: WheelId, shelf: Shelf) {
   claim if succeeds { @spots.get(wheel) == Spot { owner: maker, shelf } }
   claim if fails { identical(self, old self) }
   claim @differs_only_at(old self, wheel)
+  claim @has_no_new_offers(old self)
 
   _ = @own_shelf(maker, wheel)
   if @wheel_on(shelf) is not none { fail Refusal.shelf_taken }
+  @offers.retain(offer => not offer.involves(wheel))
   @spots[wheel] = Spot { owner: maker, shelf }
+}
+
+// ## Swaps
+
+fn Offer.involves(self, wheel: WheelId) -> Bool { @from.wheel == wheel or @to.wheel == wheel }
+
+pub fn Offer.concerns(self, maker: Name) -> Bool {
+  @from.spot.owner == maker or @to.spot.owner == maker
+}
+
+// A wheel is offered to one other at a time, so this replaces its earlier offer.
+pub fn Floor.offer(edit self, maker: Name, mine: WheelId, theirs: WheelId) -> Offer {
+  // Only a wheel's owner can offer it, and an offer by itself moves nothing.
+  claim succeeds
+    == ((old @spots).get(mine)?.owner == maker
+      and (old @spots).get(theirs) is some(spot)
+      and spot.owner != maker)
+  claim if succeeds {
+    @offers.has(result)
+      and result.from.wheel == mine
+      and result.from.spot.owner == maker
+      and result.to.wheel == theirs
+      and every offer in @offers { offer == result or (old @offers).has(offer) }
+  }
+
+  claim if fails { identical(self, old self) }
+  claim identical(@spots, old @spots)
+
+  from = Side { wheel: mine, spot: Spot { owner: maker, shelf: @own_shelf(maker, mine) } }
+  to = Side { wheel: theirs, spot: @spot_of(theirs) }
+  if to.spot.owner == maker { fail Refusal.both_are_yours }
+
+  @offers_made += 1
+  offer = Offer { id: OfferId(@offers_made), from, to }
+  @offers.retain(earlier => earlier.from.wheel != mine)
+  @offers.push(offer)
+  offer
+}
+
+pub fn Floor.accept(edit self, maker: Name, id: OfferId) -> Offer {
+  // A swap takes an open offer from one owner, and its acceptance by the other.
+  claim succeeds == any offer in old @offers { offer.id == id and offer.to.spot.owner == maker }
+  claim if succeeds {
+    (old @offers).has(result)
+      and result.id == id
+      and (old @spots).get(result.to.wheel)?.owner == maker
+  }
+
+  // The two wheels trade the shelves that the offer named, and keep their owners.
+  claim if succeeds {
+    @spots.get(result.from.wheel) == Spot { ..result.from.spot, shelf: result.to.spot.shelf }
+      and @spots.get(result.to.wheel) == Spot { ..result.to.spot, shelf: result.from.spot.shelf }
+  }
+
+  // No other wheel moves, appears or goes missing, and the offer can't be used again.
+  claim if succeeds {
+    every other: WheelId {
+      other == result.from.wheel
+        or other == result.to.wheel
+        or @spots.get(other) == (old @spots).get(other)
+    }
+  }
+
+  claim if succeeds { not @offers.has(result) }
+  claim @has_no_new_offers(old self)
+  claim if fails { identical(self, old self) }
+
+  offer = copy @offers.first_where(open => open.id == id and open.to.spot.owner == maker)
+    else fail Refusal.no_such_offer
+  @offers.retain(open => not open.involves(offer.from.wheel) and not open.involves(offer.to.wheel))
+  @spots[offer.from.wheel] = Spot { ..offer.from.spot, shelf: offer.to.spot.shelf }
+  @spots[offer.to.wheel] = Spot { ..offer.to.spot, shelf: offer.from.spot.shelf }
+  offer
+}
+
+// Either side may call an offer off.
+pub fn Floor.decline(edit self, maker: Name, id: OfferId) -> Offer {
+  claim succeeds == any offer in old @offers { offer.id == id and offer.concerns(maker) }
+  claim if succeeds {
+    every offer in @offers { offer.id != id }
+  }
+
+  claim @has_no_new_offers(old self)
+  claim identical(@spots, old @spots)
+
+  offer = copy @offers.first_where(open => open.id == id and open.concerns(maker))
+    else fail Refusal.no_such_offer
+  @offers.retain(open => open.id != id)
+  offer
 }

@@ -91,6 +91,39 @@ test "when two members reach for one shelf at once, only one gets it" {
   })
 }
 
+test "when a swap is accepted as one of its wheels is moved, the terms still hold" {
+  with_server(() => {
+    join(["ann", "bo"])
+    _ = send("ann", "make white a1")
+    _ = send("bo", "make blue f12")
+    _ = send("ann", "swap 1 2")
+    (_, answer) = simulate(only: [], () => {
+      tasks.all(() => send("ann", "move 1 c6"), () => send("bo", "accept 1"))
+    })
+
+    expect send("bo", "look 1").contains("ann's, on C6")
+    shelf = if answer.contains("Swapped") { "A1" } else { "F12" }
+    expect send("bo", "look 2").contains("bo's, on {shelf}.")
+  })
+}
+
+// This runs many times, with a crash, a power loss or a bad disk at each step of the save.
+test "whatever fails, a swap happens whole or not at all, and a confirmed one is kept" {
+  with_server(() => {
+    join(["ann", "bo"])
+    _ = send("ann", "make white a1")
+    _ = send("bo", "make blue f12")
+    _ = send("ann", "swap 1 2")
+    answer = simulate(() => send("bo", "accept 1"))
+
+    _ = knock("again", "login bo curds-and-whey")
+    (door, corner) = (send("again", "look a1"), send("again", "look f12"))
+    was_saved = door.contains("#2 is bo's") and corner.contains("#1 is ann's")
+    was_dropped = door.contains("#1 is ann's") and corner.contains("#2 is bo's")
+    expect was_saved or (was_dropped and not answer.contains("Swapped"))
+  })
+}
+
 test "days pass while the server runs, and a long stop costs one night" {
   with_server(() => {
     join(["ann"])

@@ -1,6 +1,6 @@
 // Turns a member's line into a request.
 import unicode
-import ./floor { WheelId }
+import ./floor { OfferId, WheelId }
 import ./layout { Shelf, parse_shelf }
 import ./molds { Mold }
 import ./refusal { Refusal }
@@ -15,11 +15,15 @@ table Verb | arguments: Str   | purpose: Str {
   rinse    | ""               | "clean your brush, which carries mold between wheels"
   scrub    | "WHEEL"          | "clean the board under your wheel"
   move     | "WHEEL SHELF"    | "carry your wheel to a free shelf"
+  swap     | "MINE THEIRS"    | "offer to trade shelves with another member's wheel"
+  offers   | ""               | "list your open offers"
+  accept   | "OFFER"          | "agree to a swap"
+  decline  | "OFFER"          | "turn an offer down, or take yours back"
   help     | ""               | "list these commands"
   quit     | ""               | "leave (your wheels go on aging)"
 }
 
-pub type Query = help | map | wheel(WheelId) | shelf(Shelf) | diary(WheelId)
+pub type Query = help | map | wheel(WheelId) | shelf(Shelf) | diary(WheelId) | offers
 
 pub type Command =
   | make(culture: Mold?, shelf: Shelf)
@@ -28,6 +32,9 @@ pub type Command =
   | rinse
   | scrub(WheelId)
   | move(WheelId, Shelf)
+  | swap(mine: WheelId, theirs: WheelId)
+  | accept(OfferId)
+  | decline(OfferId)
 
 pub type Request = query(Query) | command(Command) | quit
 
@@ -57,6 +64,10 @@ fn parse_arguments(verb: Verb, words: [Str]) -> Request? {
     (:rinse, []) => :command(:rinse)
     (:scrub, [wheel]) => :command(:scrub(try parse_wheel(wheel)))
     (:move, [wheel, shelf]) => :command(:move(try parse_wheel(wheel), try parse_shelf(shelf)))
+    (:swap, [mine, theirs]) => :command(:swap(try parse_wheel(mine), try parse_wheel(theirs)))
+    (:offers, []) => :query(:offers)
+    (:accept, [offer]) => :command(:accept(OfferId(try offer.to_int())))
+    (:decline, [offer]) => :command(:decline(OfferId(try offer.to_int())))
     (:help, []) => :query(:help)
     (:quit, []) => :quit
     else => none

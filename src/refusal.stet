@@ -14,6 +14,8 @@ pub type Refusal =
   | shelf_taken
   | no_more_shelves
   | already_done
+  | both_are_yours
+  | no_such_offer
 
 pub fn Refusal.explanation(self) -> Text {
   match self {
@@ -29,5 +31,7 @@ pub fn Refusal.explanation(self) -> Text {
     :shelf_taken => "there's already a wheel on that shelf."
     :no_more_shelves => "you may rent {makers.max_shelves} shelves, or one while you're in debt."
     :already_done => "you've done that to this wheel today."
+    :both_are_yours => "both wheels are yours. Use `move`."
+    :no_such_offer => "no such offer is open to you. One lapses when either wheel moves."
   }
 }

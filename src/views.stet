@@ -16,6 +16,7 @@ pub fn show(state: State, maker: Name, query: Query) -> Text {
     :map => map(state, maker)
     :wheel(wheel) => look_at_wheel(state, wheel)
     :shelf(shelf) => look_at_shelf(state, shelf)
+    :offers => offers(state, maker)
     :diary(wheel) => {
       _ = state.floor.spot_of(wheel)
       diary(state.life(wheel))
@@ -92,4 +93,9 @@ fn arrival_text(arrival: Arrival) -> Text {
     :board(_) => "{names} from the board"
     :brush => "{names} from the brush"
   }
+}
+
+fn offers(state: State, maker: Name) -> Text {
+  open = state.floor.offers.filter(offer => offer.concerns(maker))
+  if open.is_empty() { "You have no open offers." } else { open.map(wording.offer).join("\n") }
 }

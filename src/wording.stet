@@ -1,4 +1,5 @@
 // Phrases that several replies share.
+import ./floor { Offer, Side }
 import ./layout { Shelf }
 import ./life { Condition }
 import ./molds { Mold, Molds }
@@ -39,4 +40,15 @@ pub fn place(shelf: Shelf) -> Str {
   if shelf.is_in_the_draft() { return "in the draft from the door" }
   if shelf.is_in_a_damp_corner() { return "in a damp corner" }
   if shelf.bay >= 9 { "toward the back" } else { "in the middle of the cave" }
+}
+
+fn side(side: Side) -> Text { "{side.spot.owner}'s #{side.wheel} on {side.spot.shelf}" }
+
+pub fn offer(offer: Offer) -> Text {
+  "Offer {offer.id}: {side(offer.from)} would trade shelves with {side(offer.to)}."
+}
+
+pub fn swap(offer: Offer) -> Text {
+  (from, to) = (offer.from, offer.to)
+  "Swapped: #{from.wheel} is now on {to.spot.shelf}, and #{to.wheel} is on {from.spot.shelf}."
 }
