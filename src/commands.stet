@@ -1,6 +1,7 @@
 // The commands that change the cave. Each edits a draft of the State, which is discarded if the
 // command is refused, and returns its reply.
 import ./floor { WheelId }
+import ./grading
 import ./layout { Shelf }
 import ./life { Life }
 import ./makers { Name }
@@ -9,6 +10,7 @@ import ./protocol { Command }
 import ./refusal { Refusal }
 import ./spread
 import ./state { State }
+import ./styles { Style }
 import ./wording
 
 pub fn run(edit state: State, maker: Name, command: Command) -> Text {
@@ -16,6 +18,7 @@ pub fn run(edit state: State, maker: Name, command: Command) -> Text {
     :make(culture, shelf) => make(edit state, maker, culture, shelf)
     :turn(wheel) => turn(edit state, maker, wheel)
     :wash(wheel) => wash(edit state, maker, wheel)
+    :sample(wheel, style) => sample(edit state, maker, wheel, style)
     :rinse => {
       state.set_brush(maker, Molds {})
       "You scald your brush. It's clean."
@@ -72,4 +75,19 @@ fn wash(edit state: State, maker: Name, wheel: WheelId) -> Text {
   state.set_life(wheel, life)
   state.set_brush(maker, brush)
   "You wash #{wheel} with brine. Your brush is now: {wording.growth(brush)}."
+}
+
+// Tasting again on the same day uses the same bore.
+fn sample(edit state: State, maker: Name, wheel: WheelId, asked: Style?) -> Text {
+  var life = own_life(state, maker, wheel)
+  life.care_today.is_sampled = true
+  state.set_life(wheel, life)
+
+  style = asked else grading.best_style(life)
+  condition = life.condition()
+  """
+    You draw a plug from #{wheel}. {wording.tasting(condition)}
+    As {style.name}, it's {grading.percent_ripe(condition, style)}% ripe, and its moisture is {wording.percent(condition.moisture)} (ideally {wording.percent(style.moisture)}).
+    Today it would score {wording.marks(grading.faults(life, style))}.
+    """
 }

@@ -5,7 +5,7 @@ import ./layout { Climate, Percent, Shelf }
 import ./molds { Mold, Molds }
 
 // If it was washed, `wash` has the spores that the brush left on it. Care takes effect overnight.
-pub data Care { is_turned: Bool = false, wash: Molds? = none }
+pub data Care { is_turned: Bool = false, wash: Molds? = none, is_sampled: Bool = false }
 
 pub type Source = air(WheelId, Shelf) | board(Shelf) | brush
 pub data Arrival { source: Source, spores: Molds }
@@ -30,6 +30,10 @@ pub fn Life.end_day(edit self, shelf: Shelf, climate: Climate, overnight: [Arriv
   @care_today = Care {}
 }
 
+pub fn Life.samples(self) -> Int {
+  @days.count(day => day.care.is_sampled) + if @care_today.is_sampled { 1 } else { 0 }
+}
+
 // The water in the paste, in thousandths of its weight.
 const driest = 250
 const freshest = 600
@@ -41,6 +45,7 @@ pub data Condition {
   ripeness: Int = 0,  // the sum of its nights' temperatures
   sag: Int = 0,       // from lying on one face too long
   cracks: Int = 0,    // from drying too fast while young
+  bores: Int = 0,     // from sampling
   nights_unturned: Int = 0,
   briny_nights: Int = 0,  // how many more nights its last wash will feed a red smear
 }
@@ -63,11 +68,15 @@ pub fn Life.condition(self) -> Condition {
     if result.rind.of(mold) > 0 { @has_met(mold, @days.size) }
   }
 
+  claim if @days.is_empty() { result.ripeness == 0 and result.moisture == freshest }
+
   var condition = fresh_wheel(@culture)
   for at, day in @days {
     invariant every mold: Mold {
       if condition.rind.of(mold) > 0 { @has_met(mold, at) }
     }
+
+    invariant if at == 0 { condition.ripeness == 0 and condition.moisture == freshest }
 
     condition = condition.after(day)
   }
@@ -93,11 +102,12 @@ fn Condition.after(self, day: Day) -> Condition {
   is_briny = is_washed or @briny_nights > 0
   rind = if is_washed { @rind.washed() } else { @rind }
   Condition {
-    rind: rind.grown(mold => pace(mold, day.climate, is_briny)).crowded_with(day.spores()),
+    rind: rind.grown(mold => @pace(mold, day.climate, is_briny)).crowded_with(day.spores()),
     moisture: @moisture - @moisture_lost(day.climate),
     ripeness: @ripeness + day.climate.temperature,
     sag: @sag + if nights_unturned > nights_between_turns { @softness() } else { 0 },
     cracks: @cracks + if is_cracking { 1 } else { 0 },
+    bores: @bores + if day.care.is_sampled { 1 } else { 0 },
     nights_unturned,
     briny_nights: if is_washed { brine_lasts - 1 } else { max(@briny_nights - 1, 0) },
   }
@@ -120,8 +130,13 @@ fn Day.spores(self) -> Molds {
   spores
 }
 
-fn pace(mold: Mold, climate: Climate, is_briny: Bool) -> Percent {
-  vigor = if mold is :red and is_briny { 80 } else { mold.vigor }
+fn Condition.pace(self, mold: Mold, climate: Climate, is_briny: Bool) -> Percent {
+  vigor = match mold {
+    :red if is_briny => 80
+    :blue if @bores > 0 or @cracks > 0 => 80  // An opening lets in the air that blue needs.
+    else => mold.vigor
+  }
+
   vigor * mold.comfort(climate) / 100
 }
 

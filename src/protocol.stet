@@ -4,14 +4,17 @@ import ./floor { OfferId, WheelId }
 import ./layout { Shelf, parse_shelf }
 import ./molds { Mold }
 import ./refusal { Refusal }
+import ./styles { Style }
 
 table Verb | arguments: Str   | purpose: Str {
   map      | ""               | "see who is on which shelf"
   look     | "WHEEL or SHELF" | "look closely at any wheel or shelf"
   diary    | "WHEEL"          | "read a wheel's record, day by day"
+  styles   | ""               | "see what the judges want, and how to get it"
   make     | "CULTURE SHELF"  | "press a wheel: white, blue, red, grey or plain"
   turn     | "WHEEL"          | "turn your wheel, at least every third day"
   wash     | "WHEEL"          | "brush your wheel with brine: feeds red, checks other molds"
+  sample   | "WHEEL [STYLE]"  | "taste your wheel (a third bore and later ones cost points)"
   rinse    | ""               | "clean your brush, which carries mold between wheels"
   scrub    | "WHEEL"          | "clean the board under your wheel"
   move     | "WHEEL SHELF"    | "carry your wheel to a free shelf"
@@ -23,12 +26,13 @@ table Verb | arguments: Str   | purpose: Str {
   quit     | ""               | "leave (your wheels go on aging)"
 }
 
-pub type Query = help | map | wheel(WheelId) | shelf(Shelf) | diary(WheelId) | offers
+pub type Query = help | map | wheel(WheelId) | shelf(Shelf) | diary(WheelId) | styles | offers
 
 pub type Command =
   | make(culture: Mold?, shelf: Shelf)
   | turn(WheelId)
   | wash(WheelId)
+  | sample(WheelId, Style?)
   | rinse
   | scrub(WheelId)
   | move(WheelId, Shelf)
@@ -57,10 +61,14 @@ fn parse_arguments(verb: Verb, words: [Str]) -> Request? {
     (:look, [word]) if parse_shelf(word) is some(shelf) => :query(:shelf(shelf))
     (:look, [wheel]) => :query(:wheel(try parse_wheel(wheel)))
     (:diary, [wheel]) => :query(:diary(try parse_wheel(wheel)))
+    (:styles, []) => :query(:styles)
     (:make, ["plain", shelf]) => :command(:make(none, try parse_shelf(shelf)))
     (:make, [mold, shelf]) => :command(:make(try Mold.from_name(mold), try parse_shelf(shelf)))
     (:turn, [wheel]) => :command(:turn(try parse_wheel(wheel)))
     (:wash, [wheel]) => :command(:wash(try parse_wheel(wheel)))
+    (:sample, [wheel]) => :command(:sample(try parse_wheel(wheel), none))
+    (:sample, [wheel, style]) =>
+      :command(:sample(try parse_wheel(wheel), try Style.from_name(style)))
     (:rinse, []) => :command(:rinse)
     (:scrub, [wheel]) => :command(:scrub(try parse_wheel(wheel)))
     (:move, [wheel, shelf]) => :command(:move(try parse_wheel(wheel), try parse_shelf(shelf)))

@@ -8,6 +8,7 @@ import ./makers { Name }
 import ./molds { Mold }
 import ./protocol { Query }
 import ./state { State }
+import ./styles { Style }
 import ./wording
 
 pub fn show(state: State, maker: Name, query: Query) -> Text {
@@ -16,6 +17,7 @@ pub fn show(state: State, maker: Name, query: Query) -> Text {
     :map => map(state, maker)
     :wheel(wheel) => look_at_wheel(state, wheel)
     :shelf(shelf) => look_at_shelf(state, shelf)
+    :styles => style_guide()
     :offers => offers(state, maker)
     :diary(wheel) => {
       _ = state.floor.spot_of(wheel)
@@ -83,6 +85,7 @@ fn care_text(care: Care) -> Text {
   var done = List<Text>()
   if care.is_turned { done.push("turned") }
   if care.wash is not none { done.push("washed") }
+  if care.is_sampled { done.push("sampled") }
   done.join(", ")
 }
 
@@ -98,4 +101,13 @@ fn arrival_text(arrival: Arrival) -> Text {
 fn offers(state: State, maker: Name) -> Text {
   open = state.floor.offers.filter(offer => offer.concerns(maker))
   if open.is_empty() { "You have no open offers." } else { open.map(wording.offer).join("\n") }
+}
+
+fn style_guide() -> Text {
+  entries = Style.all.map(style => {
+    wants = "rind {wording.growth(style.rind())}; moisture {wording.percent(style.moisture)}"
+    "{style.name} (up to {style.value} coins): {wants}\n  {styles.recipe(style)}"
+  })
+
+  entries.join("\n") + "\nEvery wheel needs turning. Warmer shelves ripen a wheel sooner."
 }

@@ -1,5 +1,6 @@
 // Phrases that several replies share.
 import ./floor { Offer, Side }
+import ./grading { Faults }
 import ./layout { Shelf }
 import ./life { Condition }
 import ./molds { Mold, Molds }
@@ -51,4 +52,56 @@ pub fn offer(offer: Offer) -> Text {
 pub fn swap(offer: Offer) -> Text {
   (from, to) = (offer.from, offer.to)
   "Swapped: #{from.wheel} is now on {to.spot.shelf}, and #{to.wheel} is on {from.spot.shelf}."
+}
+
+table texture(moisture: Int) -> Str {
+  560..=600 => "wet and curdy"
+  505..=559 => "soft and spoonable"
+  465..=504 => "supple and creamy"
+  420..=464 => "dense and fudgy"
+  345..=419 => "firm and smooth"
+  else      => "hard and crumbly"
+}
+
+table maturity(ripeness: Int) -> Str {
+  0..=59    => "sour milk"
+  60..=119  => "fresh cream"
+  120..=199 => "sweet butter"
+  200..=269 => "brown butter"
+  270..=379 => "toasted hazelnuts"
+  else      => "sharp ammonia"
+}
+
+table flavor(mold: Mold, is_strong: Bool) -> Str {
+  :white | true  => "field mushrooms"
+  :white | false => "a hint of mushroom"
+  :blue  | true  => "black pepper"
+  :blue  | false => "a peppery prickle"
+  :red   | true  => "meaty broth"
+  :red   | false => "a whiff of barnyard"
+  :grey  | true  => "wet stone"
+  :grey  | false => "a little cellar earth"
+}
+
+pub fn tasting(condition: Condition) -> Text {
+  var flavors: List<Text> = [maturity(condition.ripeness)]
+  for mold in condition.rind.visible() {
+    flavors.push(flavor(mold, condition.rind.of(mold) >= 300))
+  }
+
+  "The paste is {texture(condition.moisture)}. It tastes of {listed(flavors)}."
+}
+
+// A score, and where the points were lost.
+pub fn marks(faults: Faults) -> Text {
+  lost = [
+    ("rind", faults.rind),
+    ("moisture", faults.paste),
+    ("ripeness", faults.ripeness),
+    ("shape", faults.shape),
+    ("cracks", faults.cracks),
+    ("bores", faults.bores),
+  ].filter(((_, points)) => points > 0)
+  if lost.is_empty() { return "{faults.score()}, without a fault" }
+  "{faults.score()} ({lost.map(((name, points)) => "{name} -{points}").join(", ")})"
 }

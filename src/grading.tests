@@ -1,0 +1,92 @@
+import ./floor { WheelId }
+import ./play { new_cave, pass_nights, play, say }
+import ./state { State }
+
+// Ages Ann's #1, turning it every third day, and washing it then too if `washes` is set.
+fn tend(edit cave: State, nights: Int, washes: Bool = false) {
+  for night in 0..nights {
+    if night % 3 == 0 {
+      play(edit cave, "ann", ["turn 1"])
+      if washes { play(edit cave, "ann", ["rinse", "wash 1"]) }
+    }
+
+    pass_nights(edit cave, 1)
+  }
+}
+
+// Follows the recipe that `styles` gives, with Bo's wheels as neighbors.
+fn cooked(style: Style) -> Life {
+  var cave = new_cave()
+  match style {
+    :bloomy => {
+      play(edit cave, "ann", ["make white c6"])
+      tend(edit cave, 14)
+    }
+    :blue => {
+      play(edit cave, "ann", ["make blue c5", "sample 1"])
+      tend(edit cave, 21)
+    }
+    :washed => {
+      play(edit cave, "ann", ["make red a11", "scrub 1"])
+      tend(edit cave, 18, washes: true)
+    }
+    :tomme => {
+      play(edit cave, "ann", ["make grey a9"])
+      tend(edit cave, 26)
+    }
+    :alpine => {
+      play(edit cave, "ann", ["make plain c4"])
+      tend(edit cave, 9)
+      play(edit cave, "ann", ["move 1 c1"])
+      tend(edit cave, 29)
+    }
+    :marbled => {
+      play(edit cave, "ann", ["make blue c6"])
+      play(edit cave, "bo", ["make white c5"])
+      tend(edit cave, 18)
+    }
+    :harlequin => {
+      play(edit cave, "ann", ["make red c9"])
+      play(edit cave, "bo", ["make white c8", "make grey c10"])
+      tend(edit cave, 3, washes: true)
+      tend(edit cave, 17)
+    }
+  }
+
+  cave.life(WheelId(1))
+}
+
+test "each style's recipe makes a fine wheel of that style, and a poor one of any other" {
+  style = each(Style.all)
+  life = cooked(style)
+  expect score(life, style) >= 80 and best_style(life) == style
+  expect Style.all.all(other => other == style or score(life, other) < 60)
+}
+
+test "neglect, a stray mold and too many samples each cost points" {
+  var cave = new_cave()
+  play(edit cave, "ann", ["make white c6"])
+  play(edit cave, "bo", ["make blue c5"])
+  for _ in 0..3 {
+    play(edit cave, "ann", ["sample 1", "sample 1"])
+    pass_nights(edit cave, 2)
+  }
+
+  tend(edit cave, 8)
+  expect faults(cave.life(WheelId(1)), :bloomy)
+    == Faults { rind: 14, paste: 1, ripeness: 0, shape: 9, cracks: 0, bores: 3 }
+}
+
+test "only its owner may sample a wheel, and learns how it would do" {
+  var cave = new_cave()
+  play(edit cave, "ann", ["make white c6"])
+  expect say(edit cave, "ann", "sample 1").contains("As bloomy, it's 0% ripe")
+  tend(edit cave, 14)
+  expect say(edit cave, "bo", "sample 1") fails :not_your_wheel
+  expect say(edit cave, "ann", "sample 1") == """
+    You draw a plug from #1. The paste is supple and creamy. It tastes of sweet butter and field mushrooms.
+    As bloomy, it's 100% ripe, and its moisture is 49% (ideally 49%).
+    Today it would score 100, without a fault.
+    """
+  expect say(edit cave, "ann", "sample 1 blue").contains("score 0 (rind -148, ")
+}
