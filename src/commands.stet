@@ -8,9 +8,11 @@ import ./makers { Name }
 import ./molds { Mold, Molds }
 import ./protocol { Command }
 import ./refusal { Refusal }
+import ./report
 import ./spread
 import ./state { State }
 import ./styles { Style }
+import ./verdicts
 import ./wording
 
 pub fn run(edit state: State, maker: Name, command: Command) -> Text {
@@ -41,6 +43,7 @@ pub fn run(edit state: State, maker: Name, command: Command) -> Text {
       _ = state.floor.decline(maker, id)
       "Offer {id} is off."
     }
+    :sell(wheel) => sell(edit state, maker, wheel)
   }
 }
 
@@ -90,4 +93,10 @@ fn sample(edit state: State, maker: Name, wheel: WheelId, asked: Style?) -> Text
     As {style.name}, it's {grading.percent_ripe(condition, style)}% ripe, and its moisture is {wording.percent(condition.moisture)} (ideally {wording.percent(style.moisture)}).
     Today it would score {wording.marks(grading.faults(life, style))}.
     """
+}
+
+fn sell(edit state: State, maker: Name, wheel: WheelId) -> Text {
+  life = own_life(state, maker, wheel)
+  if life.days.is_empty() { fail Refusal.too_fresh }
+  report.full(wheel, state.finish(wheel, verdicts.at_market(life)))
 }

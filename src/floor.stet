@@ -54,8 +54,11 @@ pub fn Floor.wheel_on(self, shelf: Shelf) -> WheelId? {
   none
 }
 
+// Oldest first.
+pub fn Floor.wheels(self) -> List<WheelId> { @spots.keys().sorted() }
+
 pub fn Floor.wheels_of(self, owner: Name) -> List<WheelId> {
-  @spots.keys().filter(wheel => @spots[wheel].owner == owner).sorted()
+  @wheels().filter(wheel => @spots[wheel].owner == owner)
 }
 
 pub fn Floor.spot_of(self, wheel: WheelId) -> Spot {
@@ -110,6 +113,20 @@ pub fn Floor.move(edit self, maker: Name, wheel: WheelId, shelf: Shelf) {
   if @wheel_on(shelf) is not none { fail Refusal.shelf_taken }
   @offers.retain(offer => not offer.involves(wheel))
   @spots[wheel] = Spot { owner: maker, shelf }
+}
+
+// Takes a wheel out of the cave, and returns its owner.
+pub fn Floor.remove(edit self, wheel: WheelId) -> Name {
+  claim succeeds == (old @spots).has(wheel)
+  claim if succeeds { (old @spots).get(wheel)?.owner == result }
+  claim not @spots.has(wheel)
+  claim @differs_only_at(old self, wheel)
+  claim @has_no_new_offers(old self)
+
+  spot = @spot_of(wheel)
+  @offers.retain(offer => not offer.involves(wheel))
+  _ = @spots.swap_remove(wheel)
+  spot.owner
 }
 
 // ## Swaps

@@ -5,8 +5,15 @@ import ./makers
 import ./molds { Molds }
 import ./spread
 import ./state { State }
+import ./verdicts
 
 pub fn pass(edit state: State) {
+  age_wheels_and_boards(edit state)
+  state.begin_next_day()
+  sell_old_wheels(edit state)
+}
+
+fn age_wheels_and_boards(edit state: State) {
   // All wheels meet the cave as it was at dusk, so the order that they're taken in doesn't matter.
   dusk = state.presences()
   for presence in dusk {
@@ -21,6 +28,11 @@ pub fn pass(edit state: State) {
     rind = dusk.first_where(presence => presence.shelf == shelf)?.condition.rind else Molds {}
     state.set_board(shelf, spread.board_after_night(shelf, state.board(shelf), rind))
   }
+}
 
-  state.begin_next_day()
+fn sell_old_wheels(edit state: State) {
+  for wheel in state.floor.wheels() {
+    life = state.life(wheel)
+    if life.days.size >= verdicts.oldest_age { _ = state.finish(wheel, verdicts.at_market(life)) }
+  }
 }

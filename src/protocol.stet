@@ -8,7 +8,7 @@ import ./styles { Style }
 
 table Verb | arguments: Str   | purpose: Str {
   map      | ""               | "see who is on which shelf"
-  look     | "WHEEL or SHELF" | "look closely at any wheel or shelf"
+  look     | "WHEEL or SHELF" | "look at any shelf or wheel, even a finished one"
   diary    | "WHEEL"          | "read a wheel's record, day by day"
   styles   | ""               | "see what the judges want, and how to get it"
   make     | "CULTURE SHELF"  | "press a wheel: white, blue, red, grey or plain"
@@ -22,6 +22,7 @@ table Verb | arguments: Str   | purpose: Str {
   offers   | ""               | "list your open offers"
   accept   | "OFFER"          | "agree to a swap"
   decline  | "OFFER"          | "turn an offer down, or take yours back"
+  sell     | "WHEEL"          | "take your wheel to market, as whichever style pays best"
   help     | ""               | "list these commands"
   quit     | ""               | "leave (your wheels go on aging)"
 }
@@ -39,6 +40,7 @@ pub type Command =
   | swap(mine: WheelId, theirs: WheelId)
   | accept(OfferId)
   | decline(OfferId)
+  | sell(WheelId)
 
 pub type Request = query(Query) | command(Command) | quit
 
@@ -76,6 +78,7 @@ fn parse_arguments(verb: Verb, words: [Str]) -> Request? {
     (:offers, []) => :query(:offers)
     (:accept, [offer]) => :command(:accept(OfferId(try offer.to_int())))
     (:decline, [offer]) => :command(:decline(OfferId(try offer.to_int())))
+    (:sell, [wheel]) => :command(:sell(try parse_wheel(wheel)))
     (:help, []) => :query(:help)
     (:quit, []) => :quit
     else => none

@@ -14,6 +14,7 @@ pub type Refusal =
   | shelf_taken
   | no_more_shelves
   | already_done
+  | too_fresh
   | both_are_yours
   | no_such_offer
 
@@ -31,6 +32,7 @@ pub fn Refusal.explanation(self) -> Text {
     :shelf_taken => "there's already a wheel on that shelf."
     :no_more_shelves => "you may rent {makers.max_shelves} shelves, or one while you're in debt."
     :already_done => "you've done that to this wheel today."
+    :too_fresh => "a wheel has to spend a night in the cave first."
     :both_are_yours => "both wheels are yours. Use `move`."
     :no_such_offer => "no such offer is open to you. One lapses when either wheel moves."
   }

@@ -10,8 +10,10 @@ import ./makers { Maker, Name }
 import ./molds { Molds }
 import ./refusal { Refusal }
 import ./spread
+import ./verdicts { FinishedWheel, Verdict }
 
 const max_makers = 10_000
+const max_finished_wheels = 5_000  // Beyond this, the oldest is forgotten.
 
 pub type State {
   pub readonly today: Int = 1,
@@ -20,6 +22,7 @@ pub type State {
   boards: store.Table<Shelf, Molds> = store.Table(),  // those that have changed
   wheels_made: Int = 0,
   lives: store.Table<WheelId, Life> = store.Table(),  // of the wheels that are in the cave
+  pub readonly finished: store.Table<WheelId, FinishedWheel> = store.Table(),
 }
 
 pub State is store.Tables
@@ -91,9 +94,22 @@ pub fn State.life(self, wheel: WheelId) -> Life {
 
 pub fn State.set_life(edit self, wheel: WheelId, life: Life) { @lives.put(wheel, life) }
 
-// Every wheel in the cave, oldest first.
 pub fn State.presences(self) -> List<Presence> {
-  @floor.spots.keys().sorted().map(wheel => {
+  @floor.wheels().map(wheel => {
     Presence { wheel, shelf: @floor.spots[wheel].shelf, condition: @life(wheel).condition() }
   })
+}
+
+// Takes a wheel out of the cave, files its verdict and pays its owner.
+pub fn State.finish(edit self, wheel: WheelId, verdict: Verdict) -> FinishedWheel {
+  owner = @floor.remove(wheel) catch _ { panic("only a wheel in the cave is finished") }
+  finished = FinishedWheel { owner, life: @life(wheel), verdict }
+  @lives.remove(wheel)
+  if @finished.size() >= max_finished_wheels {
+    for oldest in @finished.all().limit(1).keys() { @finished.remove(oldest) }
+  }
+
+  @finished.insert(wheel, finished)
+  @pay(owner, verdict.coins)
+  finished
 }

@@ -7,6 +7,7 @@ import ./life { Arrival, Care, Life }
 import ./makers { Name }
 import ./molds { Mold }
 import ./protocol { Query }
+import ./report
 import ./state { State }
 import ./styles { Style }
 import ./wording
@@ -20,6 +21,7 @@ pub fn show(state: State, maker: Name, query: Query) -> Text {
     :styles => style_guide()
     :offers => offers(state, maker)
     :diary(wheel) => {
+      if state.finished.get(wheel) is some(finished) { return diary(finished.life) }
       _ = state.floor.spot_of(wheel)
       diary(state.life(wheel))
     }
@@ -50,6 +52,7 @@ fn map_cell(state: State, maker: Name, shelf: Shelf) -> Text {
 }
 
 fn look_at_wheel(state: State, wheel: WheelId) -> Text {
+  if state.finished.get(wheel) is some(finished) { return report.full(wheel, finished) }
   spot = state.floor.spot_of(wheel)
   life = state.life(wheel)
   condition = life.condition()
