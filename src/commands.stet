@@ -90,7 +90,7 @@ fn sample(edit state: State, maker: Name, wheel: WheelId, asked: Style?) -> Text
   condition = life.condition()
   """
     You draw a plug from #{wheel}. {wording.tasting(condition)}
-    As {style.name}, it's {grading.percent_ripe(condition, style)}% ripe, and its moisture is {wording.percent(condition.moisture)} (ideally {wording.percent(style.moisture)}).
+    {wording.against_style(condition, style)}
     Today it would score {wording.marks(grading.faults(life, style))}.
     """
 }

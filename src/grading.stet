@@ -34,6 +34,10 @@ pub fn percent_ripe(condition: Condition, style: Style) -> Int {
   condition.ripeness * 100 / style.ripeness
 }
 
+pub fn is_overripe(condition: Condition, style: Style) -> Bool {
+  percent_ripe(condition, style) > 100 + ripeness_leeway
+}
+
 // A stray mold costs a point for each 1.2% of the rind, and a missing one costs up to 70.
 fn rind_fault(cover: Cover, wanted: Cover) -> Size {
   if wanted == 0 { cover / 12 } else { 70 * max(wanted - cover, 0) / wanted }

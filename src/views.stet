@@ -81,6 +81,10 @@ fn diary(life: Life) -> Text {
     rows.push(["{life.made_on + at}", "{day.shelf}", air_text, care_text(day.care), spores])
   }
 
+  if life.care_today != Care {} {
+    rows.push(["{life.made_on + life.days.size}", "", "", care_text(life.care_today)])
+  }
+
   unicode.format_table(rows, [:right, :left, :right])
 }
 

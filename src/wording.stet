@@ -4,6 +4,7 @@ import ./grading { Faults }
 import ./layout { Shelf }
 import ./life { Condition }
 import ./molds { Mold, Molds }
+import ./styles { Style }
 
 // Joins items as in "a, b and c".
 pub fn listed(items: [Text]) -> Text {
@@ -12,6 +13,14 @@ pub fn listed(items: [Text]) -> Text {
 }
 
 expect listed(["a"]) == "a" and listed(["a", "b", "c"]) == "a, b and c"
+
+pub fn times(count: Int) -> Text {
+  match count {
+    1 => "once"
+    2 => "twice"
+    else => "{count} times"
+  }
+}
 
 pub fn percent(thousandths: Int) -> Text { "{thousandths / 10}%" }
 
@@ -90,6 +99,12 @@ pub fn tasting(condition: Condition) -> Text {
   }
 
   "The paste is {texture(condition.moisture)}. It tastes of {listed(flavors)}."
+}
+
+pub fn against_style(condition: Condition, style: Style) -> Text {
+  moisture = "{percent(condition.moisture)} (ideally {percent(style.moisture)})"
+  ripeness = grading.percent_ripe(condition, style)
+  "As {style.name}, it's {ripeness}% ripe, and its moisture is {moisture}."
 }
 
 // A score, and where the points were lost.
