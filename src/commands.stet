@@ -1,5 +1,6 @@
 // The commands that change the cave. Each edits a draft of the State, which is discarded if the
 // command is refused, and returns its reply.
+import ./fairs
 import ./floor { WheelId }
 import ./grading
 import ./layout { Shelf }
@@ -42,6 +43,12 @@ pub fn run(edit state: State, maker: Name, command: Command) -> Text {
     :decline(id) => {
       _ = state.floor.decline(maker, id)
       "Offer {id} is off."
+    }
+    :promise(wheel, style, fair_day) => {
+      made_on = own_life(state, maker, wheel).made_on
+      promise = fairs.promise(style, fair_day, state.today, made_on)
+      state.add_promise(wheel, promise)
+      "#{wheel} is {wording.promise(promise)}. It will be collected that morning."
     }
     :sell(wheel) => sell(edit state, maker, wheel)
   }
@@ -86,7 +93,7 @@ fn sample(edit state: State, maker: Name, wheel: WheelId, asked: Style?) -> Text
   life.care_today.is_sampled = true
   state.set_life(wheel, life)
 
-  style = asked else grading.best_style(life)
+  style = asked else state.promises.get(wheel)?.style else grading.best_style(life)
   condition = life.condition()
   """
     You draw a plug from #{wheel}. {wording.tasting(condition)}
@@ -97,6 +104,7 @@ fn sample(edit state: State, maker: Name, wheel: WheelId, asked: Style?) -> Text
 
 fn sell(edit state: State, maker: Name, wheel: WheelId) -> Text {
   life = own_life(state, maker, wheel)
+  if state.promises.has(wheel) { fail Refusal.promised }
   if life.days.is_empty() { fail Refusal.too_fresh }
   report.full(wheel, state.finish(wheel, verdicts.at_market(life)))
 }

@@ -1,5 +1,6 @@
 // The end of a day in the cave.
 import ./air
+import ./grading
 import ./layout
 import ./makers
 import ./molds { Molds }
@@ -10,6 +11,7 @@ import ./verdicts
 pub fn pass(edit state: State) {
   age_wheels_and_boards(edit state)
   state.begin_next_day()
+  hold_any_fair(edit state)
   sell_old_wheels(edit state)
 }
 
@@ -27,6 +29,15 @@ fn age_wheels_and_boards(edit state: State) {
   for shelf in layout.all_shelves() {
     rind = dusk.first_where(presence => presence.shelf == shelf)?.condition.rind else Molds {}
     state.set_board(shelf, spread.board_after_night(shelf, state.board(shelf), rind))
+  }
+}
+
+fn hold_any_fair(edit state: State) {
+  entries = state.entries_for(state.today)
+  scores = entries.map(((wheel, promise)) => grading.score(state.life(wheel), promise.style))
+  top_score = scores.max() else return
+  for (wheel, promise) in entries {
+    _ = state.finish(wheel, verdicts.at_fair(state.life(wheel), promise, top_score))
   }
 }
 

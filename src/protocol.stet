@@ -6,28 +6,38 @@ import ./molds { Mold }
 import ./refusal { Refusal }
 import ./styles { Style }
 
-table Verb | arguments: Str   | purpose: Str {
-  map      | ""               | "see who is on which shelf"
-  look     | "WHEEL or SHELF" | "look at any shelf or wheel, even a finished one"
-  diary    | "WHEEL"          | "read a wheel's record, day by day"
-  styles   | ""               | "see what the judges want, and how to get it"
-  make     | "CULTURE SHELF"  | "press a wheel: white, blue, red, grey or plain"
-  turn     | "WHEEL"          | "turn your wheel, at least every third day"
-  wash     | "WHEEL"          | "brush your wheel with brine: feeds red, checks other molds"
-  sample   | "WHEEL [STYLE]"  | "taste your wheel (a third bore and later ones cost points)"
-  rinse    | ""               | "clean your brush, which carries mold between wheels"
-  scrub    | "WHEEL"          | "clean the board under your wheel"
-  move     | "WHEEL SHELF"    | "carry your wheel to a free shelf"
-  swap     | "MINE THEIRS"    | "offer to trade shelves with another member's wheel"
-  offers   | ""               | "list your open offers"
-  accept   | "OFFER"          | "agree to a swap"
-  decline  | "OFFER"          | "turn an offer down, or take yours back"
-  sell     | "WHEEL"          | "take your wheel to market, as whichever style pays best"
-  help     | ""               | "list these commands"
-  quit     | ""               | "leave (your wheels go on aging)"
+table Verb | arguments: Str    | purpose: Str {
+  map      | ""                | "see who is on which shelf"
+  look     | "WHEEL or SHELF"  | "look at any shelf or wheel, even a finished one"
+  diary    | "WHEEL"           | "read a wheel's record, day by day"
+  styles   | ""                | "see what the judges want, and how to get it"
+  make     | "CULTURE SHELF"   | "press a wheel: white, blue, red, grey or plain"
+  turn     | "WHEEL"           | "turn your wheel, at least every third day"
+  wash     | "WHEEL"           | "brush your wheel with brine: feeds red, checks other molds"
+  sample   | "WHEEL [STYLE]"   | "taste your wheel (a third bore and later ones cost points)"
+  rinse    | ""                | "clean your brush, which carries mold between wheels"
+  scrub    | "WHEEL"           | "clean the board under your wheel"
+  move     | "WHEEL SHELF"     | "carry your wheel to a free shelf"
+  swap     | "MINE THEIRS"     | "offer to trade shelves with another member's wheel"
+  offers   | ""                | "list your open offers"
+  accept   | "OFFER"           | "agree to a swap"
+  decline  | "OFFER"           | "turn an offer down, or take yours back"
+  fairs    | ""                | "see the coming fairs, and their entries"
+  promise  | "WHEEL STYLE DAY" | "enter your wheel in the fair on that day, for good"
+  sell     | "WHEEL"           | "take your wheel to market, as whichever style pays best"
+  help     | ""                | "list these commands"
+  quit     | ""                | "leave (your wheels go on aging)"
 }
 
-pub type Query = help | map | wheel(WheelId) | shelf(Shelf) | diary(WheelId) | styles | offers
+pub type Query =
+  | help
+  | map
+  | wheel(WheelId)
+  | shelf(Shelf)
+  | diary(WheelId)
+  | fairs
+  | styles
+  | offers
 
 pub type Command =
   | make(culture: Mold?, shelf: Shelf)
@@ -40,6 +50,7 @@ pub type Command =
   | swap(mine: WheelId, theirs: WheelId)
   | accept(OfferId)
   | decline(OfferId)
+  | promise(wheel: WheelId, style: Style, fair_day: Int)
   | sell(WheelId)
 
 pub type Request = query(Query) | command(Command) | quit
@@ -78,6 +89,10 @@ fn parse_arguments(verb: Verb, words: [Str]) -> Request? {
     (:offers, []) => :query(:offers)
     (:accept, [offer]) => :command(:accept(OfferId(try offer.to_int())))
     (:decline, [offer]) => :command(:decline(OfferId(try offer.to_int())))
+    (:fairs, []) => :query(:fairs)
+    (:promise, [wheel, style, day]) => {
+      :command(:promise(try parse_wheel(wheel), try Style.from_name(style), try day.to_int()))
+    }
     (:sell, [wheel]) => :command(:sell(try parse_wheel(wheel)))
     (:help, []) => :query(:help)
     (:quit, []) => :quit

@@ -15,6 +15,10 @@ pub type Refusal =
   | no_more_shelves
   | already_done
   | too_fresh
+  | promised
+  | no_such_fair
+  | entries_closed
+  | fair_too_late
   | both_are_yours
   | no_such_offer
 
@@ -33,6 +37,10 @@ pub fn Refusal.explanation(self) -> Text {
     :no_more_shelves => "you may rent {makers.max_shelves} shelves, or one while you're in debt."
     :already_done => "you've done that to this wheel today."
     :too_fresh => "a wheel has to spend a night in the cave first."
+    :promised => "that wheel is promised to a fair, and a promise is binding."
+    :no_such_fair => "there's no fair on that day. See `fairs`."
+    :entries_closed => "entries for that fair have closed."
+    :fair_too_late => "that wheel would be too old by then."
     :both_are_yours => "both wheels are yours. Use `move`."
     :no_such_offer => "no such offer is open to you. One lapses when either wheel moves."
   }

@@ -1,4 +1,5 @@
 // The judges' report on a finished wheel.
+import ./fairs
 import ./floor { WheelId }
 import ./layout { Percent }
 import ./life { Life, Source }
@@ -12,6 +13,10 @@ pub fn headline(wheel: WheelId, finished: FinishedWheel) -> Text {
   verdict = finished.verdict
   outcome = match verdict.outlet {
     :market => "sold at market"
+    :fair(day, is_best_in_show) => {
+      ribbon = fairs.ribbon(verdict.faults.score())?.name else "no ribbon"
+      "{ribbon}{if is_best_in_show { " and best in show" } else { "" }} at the {fairs.title(day)}"
+    }
   }
 
   grade = "scored {verdict.faults.score()} as {verdict.style.name}"

@@ -3,6 +3,7 @@ import server/rules
 import server/saved_state
 import server/store
 import ./air { Presence }
+import ./fairs { Promise }
 import ./floor { Floor, WheelId }
 import ./layout { Shelf }
 import ./life { Life }
@@ -22,6 +23,7 @@ pub type State {
   boards: store.Table<Shelf, Molds> = store.Table(),  // those that have changed
   wheels_made: Int = 0,
   lives: store.Table<WheelId, Life> = store.Table(),  // of the wheels that are in the cave
+  pub readonly promises: store.Table<WheelId, Promise> = store.Table(),
   pub readonly finished: store.Table<WheelId, FinishedWheel> = store.Table(),
 }
 
@@ -105,6 +107,7 @@ pub fn State.finish(edit self, wheel: WheelId, verdict: Verdict) -> FinishedWhee
   owner = @floor.remove(wheel) catch _ { panic("only a wheel in the cave is finished") }
   finished = FinishedWheel { owner, life: @life(wheel), verdict }
   @lives.remove(wheel)
+  @promises.remove(wheel)
   if @finished.size() >= max_finished_wheels {
     for oldest in @finished.all().limit(1).keys() { @finished.remove(oldest) }
   }
@@ -112,4 +115,15 @@ pub fn State.finish(edit self, wheel: WheelId, verdict: Verdict) -> FinishedWhee
   @finished.insert(wheel, finished)
   @pay(owner, verdict.coins)
   finished
+}
+
+// ## Promises
+
+pub fn State.add_promise(edit self, wheel: WheelId, promise: Promise) {
+  if @promises.has(wheel) { fail Refusal.promised }
+  @promises.insert(wheel, promise)
+}
+
+pub fn State.entries_for(self, fair_day: Int) -> List<(WheelId, Promise)> {
+  @promises.all().to_list().filter(((_, promise)) => promise.fair_day == fair_day)
 }

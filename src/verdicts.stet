@@ -1,5 +1,7 @@
 // What becomes of a wheel when it leaves the cave.
+import ./fairs { Promise }
 import ./grading { Faults }
+import ./layout { Percent }
 import ./life { Life }
 import ./makers { Name }
 import ./styles { Style }
@@ -7,7 +9,7 @@ import ./styles { Style }
 // A wheel that nobody has taken out goes to market at this age, which frees its shelf.
 pub const oldest_age = 60
 
-pub type Outlet = market
+pub type Outlet = market | fair(day: Int, is_best_in_show: Bool)
 
 pub data Verdict { style: Style, faults: Faults, outlet: Outlet, coins: Int }
 
@@ -17,4 +19,18 @@ pub fn at_market(life: Life) -> Verdict {
   style = grading.best_style(life)
   faults = grading.faults(life, style)
   Verdict { style, faults, outlet: :market, coins: grading.market_price(life, style) }
+}
+
+// `top_score` is the best of all the wheels at the fair.
+pub fn at_fair(life: Life, promise: Promise, top_score: Percent) -> Verdict {
+  // It's judged as the style that was promised, and the other entries don't affect its grade.
+  claim result.style == promise.style and result.faults == grading.faults(life, promise.style)
+
+  faults = grading.faults(life, promise.style)
+  Verdict {
+    style: promise.style,
+    faults,
+    outlet: :fair(promise.fair_day, fairs.is_best_in_show(faults.score(), top_score)),
+    coins: fairs.prize(promise, faults.score(), top_score),
+  }
 }

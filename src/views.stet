@@ -1,6 +1,7 @@
 // What a member can look at. Nothing here changes the cave.
 import unicode
 import ./air
+import ./fairs
 import ./floor { WheelId }
 import ./layout { Shelf }
 import ./life { Arrival, Care, Life }
@@ -19,6 +20,7 @@ pub fn show(state: State, maker: Name, query: Query) -> Text {
     :wheel(wheel) => look_at_wheel(state, wheel)
     :shelf(shelf) => look_at_shelf(state, shelf)
     :styles => style_guide()
+    :fairs => fair_calendar(state)
     :offers => offers(state, maker)
     :diary(wheel) => {
       if state.finished.get(wheel) is some(finished) { return diary(finished.life) }
@@ -62,6 +64,7 @@ fn look_at_wheel(state: State, wheel: WheelId) -> Text {
     "Starter: {life.culture?.name else "plain"}. Rind: {wording.growth(condition.rind)}.",
     "It looks {wording.shape(condition)}.",
   ]
+  if state.promises.get(wheel) is some(promise) { lines.push("It's {wording.promise(promise)}.") }
   if life.wants_turning() { lines.push("It wants turning today.") }
   lines.join("\n")
 }
@@ -117,4 +120,21 @@ fn style_guide() -> Text {
   })
 
   entries.join("\n") + "\nEvery wheel needs turning. Warmer shelves ripen a wheel sooner."
+}
+
+fn fair_calendar(state: State) -> Text {
+  var text = "Today is day {state.today}.\n"
+  for day in fairs.upcoming(state.today) {
+    closed = if day < state.today + fairs.least_notice { " (entries closed)" } else { "" }
+    text.add("Day {day}: the {fairs.title(day)}, featuring {fairs.featured(day).name}{closed}\n")
+    for (wheel, promise) in state.entries_for(day) {
+      text.add("  {state.floor.spots[wheel].owner}'s #{wheel} ({promise.style.name})\n")
+    }
+  }
+
+  text + """
+    Every fair takes every style, until {fairs.least_notice} days before. A score under 50 earns nothing.
+    A ribbon pays 1.5 times the market price, or double for the featured style,
+    and a coin for each day's notice. Best in show pays {fairs.best_in_show_prize} more.
+    """
 }

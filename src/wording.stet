@@ -1,4 +1,5 @@
 // Phrases that several replies share.
+import ./fairs { Promise }
 import ./floor { Offer, Side }
 import ./grading { Faults }
 import ./layout { Shelf }
@@ -119,4 +120,8 @@ pub fn marks(faults: Faults) -> Text {
   ].filter(((_, points)) => points > 0)
   if lost.is_empty() { return "{faults.score()}, without a fault" }
   "{faults.score()} ({lost.map(((name, points)) => "{name} -{points}").join(", ")})"
+}
+
+pub fn promise(promise: Promise) -> Text {
+  "promised as {promise.style.name} to the {fairs.title(promise.fair_day)} on day {promise.fair_day}"
 }
