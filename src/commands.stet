@@ -37,11 +37,18 @@ pub fn run(edit state: State, maker: Name, command: Command) -> Text {
     }
     :swap(mine, theirs) => {
       offer = state.floor.offer(maker, mine, theirs)
+      state.tell(offer.to.spot.owner, "{wording.offer(offer)} To agree, `accept {offer.id}`.")
       "{wording.offer(offer)}\nNothing moves until {offer.to.spot.owner} accepts."
     }
-    :accept(id) => wording.swap(state.floor.accept(maker, id))
+    :accept(id) => {
+      offer = state.floor.accept(maker, id)
+      state.tell(offer.from.spot.owner, "{maker} accepted offer {id}. {wording.swap(offer)}")
+      wording.swap(offer)
+    }
     :decline(id) => {
-      _ = state.floor.decline(maker, id)
+      offer = state.floor.decline(maker, id)
+      other = if offer.from.spot.owner == maker { offer.to } else { offer.from }
+      state.tell(other.spot.owner, "{maker} called off offer {id}.")
       "Offer {id} is off."
     }
     :promise(wheel, style, fair_day) => {

@@ -17,6 +17,8 @@ fn exchange(connection: Str, text: Str) -> Text {
 
 fn send(connection: Str, line: Str) -> Text { exchange(connection, "{line}\n") }
 
+fn listen(connection: Str) -> Text { write_bytes(connection, "", 1s).bytes().utf8_lossy() }
+
 // Opens a connection, and sends its first line once the greeting has come.
 fn knock(connection: Str, line: Str) -> Text {
   _ = exchange(connection, "")
@@ -121,6 +123,36 @@ test "whatever fails, a swap happens whole or not at all, and a confirmed one is
     was_saved = door.contains("#2 is bo's") and corner.contains("#1 is ann's")
     was_dropped = door.contains("#1 is ann's") and corner.contains("#2 is bo's")
     expect was_saved or (was_dropped and not answer.contains("Swapped"))
+  })
+}
+
+test "a member who's only listening hears of offers, dawns and verdicts" {
+  with_server(() => {
+    join(["ann", "bo"])
+    _ = send("ann", "make white a1")
+    _ = send("ann", "promise 1 bloomy 7")
+    _ = send("bo", "make blue f12")
+    _ = send("bo", "swap 2 1")
+    expect listen("ann")
+      == "* Offer 1: bo's #2 on F12 would trade shelves with ann's #1 on A1. To agree, `accept 1`.\n"
+    _ = send("ann", "accept 1")
+    expect listen("bo").starts_with("* ann accepted offer 1. Swapped")
+
+    sleep_through(3)
+    expect listen("ann") == "* Day 2 dawns.\n* Day 3 dawns.\n* Day 4 dawns. Time to turn #1.\n"
+    sleep_through(3)
+    expect listen("ann").ends_with("no ribbon at the Carnival, for 0 coins. See `look 1`.\n")
+    expect not listen("bo").contains("#1")
+  })
+}
+
+test "a member can't flood another with offers" {
+  with_server(() => {
+    join(["ann", "bo"])
+    _ = send("ann", "make white a1")
+    _ = send("bo", "make blue f12")
+    for _ in 0..20 { expect send("bo", "swap 2 1").starts_with("Offer") }
+    expect send("bo", "swap 2 1") == "No: you've made a lot of offers. Wait a minute."
   })
 }
 

@@ -9,7 +9,14 @@ pub const milk_price = 10
 pub const nightly_rent = 1
 pub const max_shelves = 4
 
-pub data Maker { password_hash: Text, coins: Int = starting_coins, brush: Molds = Molds {} }
+pub data Maker {
+  password_hash: Text,
+  coins: Int = starting_coins,
+  brush: Molds = Molds {},
+  notices_sent: Int = 0,
+}
+
+pub data Notice { day: Int, text: Text }
 
 // A member in debt may still keep one wheel, so that there's always a way back.
 pub fn Maker.shelf_allowance(self) -> Int {

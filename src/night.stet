@@ -1,12 +1,14 @@
 // The end of a day in the cave.
 import ./air
+import ./floor { WheelId }
 import ./grading
 import ./layout
 import ./makers
 import ./molds { Molds }
+import ./report
 import ./spread
 import ./state { State }
-import ./verdicts
+import ./verdicts { Verdict }
 
 pub fn pass(edit state: State) {
   age_wheels_and_boards(edit state)
@@ -37,13 +39,20 @@ fn hold_any_fair(edit state: State) {
   scores = entries.map(((wheel, promise)) => grading.score(state.life(wheel), promise.style))
   top_score = scores.max() else return
   for (wheel, promise) in entries {
-    _ = state.finish(wheel, verdicts.at_fair(state.life(wheel), promise, top_score))
+    send_out(edit state, wheel, verdicts.at_fair(state.life(wheel), promise, top_score))
   }
 }
 
 fn sell_old_wheels(edit state: State) {
   for wheel in state.floor.wheels() {
     life = state.life(wheel)
-    if life.days.size >= verdicts.oldest_age { _ = state.finish(wheel, verdicts.at_market(life)) }
+    if life.days.size >= verdicts.oldest_age {
+      send_out(edit state, wheel, verdicts.at_market(life))
+    }
   }
+}
+
+fn send_out(edit state: State, wheel: WheelId, verdict: Verdict) {
+  finished = state.finish(wheel, verdict)
+  state.tell(finished.owner, "{report.headline(wheel, finished)} See `look {wheel}`.")
 }

@@ -6,27 +6,30 @@ import ./molds { Mold }
 import ./refusal { Refusal }
 import ./styles { Style }
 
-table Verb | arguments: Str    | purpose: Str {
-  map      | ""                | "see who is on which shelf"
-  look     | "WHEEL or SHELF"  | "look at any shelf or wheel, even a finished one"
-  diary    | "WHEEL"           | "read a wheel's record, day by day"
-  styles   | ""                | "see what the judges want, and how to get it"
-  make     | "CULTURE SHELF"   | "press a wheel: white, blue, red, grey or plain"
-  turn     | "WHEEL"           | "turn your wheel, at least every third day"
-  wash     | "WHEEL"           | "brush your wheel with brine: feeds red, checks other molds"
-  sample   | "WHEEL [STYLE]"   | "taste your wheel (a third bore and later ones cost points)"
-  rinse    | ""                | "clean your brush, which carries mold between wheels"
-  scrub    | "WHEEL"           | "clean the board under your wheel"
-  move     | "WHEEL SHELF"     | "carry your wheel to a free shelf"
-  swap     | "MINE THEIRS"     | "offer to trade shelves with another member's wheel"
-  offers   | ""                | "list your open offers"
-  accept   | "OFFER"           | "agree to a swap"
-  decline  | "OFFER"           | "turn an offer down, or take yours back"
-  fairs    | ""                | "see the coming fairs, and their entries"
-  promise  | "WHEEL STYLE DAY" | "enter your wheel in the fair on that day, for good"
-  sell     | "WHEEL"           | "take your wheel to market, as whichever style pays best"
-  help     | ""                | "list these commands"
-  quit     | ""                | "leave (your wheels go on aging)"
+table Verb  | arguments: Str    | purpose: Str {
+  status    | ""                | "see your purse, your wheels and what they need"
+  map       | ""                | "see who is on which shelf"
+  look      | "WHEEL or SHELF"  | "look at any shelf or wheel, even a finished one"
+  diary     | "WHEEL"           | "read a wheel's record, day by day"
+  styles    | ""                | "see what the judges want, and how to get it"
+  make      | "CULTURE SHELF"   | "press a wheel: white, blue, red, grey or plain"
+  turn      | "WHEEL"           | "turn your wheel, at least every third day"
+  wash      | "WHEEL"           | "brush your wheel with brine: feeds red, checks other molds"
+  sample    | "WHEEL [STYLE]"   | "taste your wheel (a third bore and later ones cost points)"
+  rinse     | ""                | "clean your brush, which carries mold between wheels"
+  scrub     | "WHEEL"           | "clean the board under your wheel"
+  move      | "WHEEL SHELF"     | "carry your wheel to a free shelf"
+  swap      | "MINE THEIRS"     | "offer to trade shelves with another member's wheel"
+  offers    | ""                | "list your open offers"
+  accept    | "OFFER"           | "agree to a swap"
+  decline   | "OFFER"           | "turn an offer down, or take yours back"
+  fairs     | ""                | "see the coming fairs, and their entries"
+  promise   | "WHEEL STYLE DAY" | "enter your wheel in the fair on that day, for good"
+  sell      | "WHEEL"           | "take your wheel to market, as whichever style pays best"
+  news      | ""                | "read your latest notices again"
+  standings | ""                | "see the richest members"
+  help      | ""                | "list these commands"
+  quit      | ""                | "leave (your wheels go on aging)"
 }
 
 pub type Query =
@@ -35,6 +38,9 @@ pub type Query =
   | wheel(WheelId)
   | shelf(Shelf)
   | diary(WheelId)
+  | status
+  | news
+  | standings
   | fairs
   | styles
   | offers
@@ -70,6 +76,7 @@ pub fn parse(line: Str) -> Request {
 
 fn parse_arguments(verb: Verb, words: [Str]) -> Request? {
   match (verb, words) {
+    (:status, []) => :query(:status)
     (:map, []) => :query(:map)
     (:look, [word]) if parse_shelf(word) is some(shelf) => :query(:shelf(shelf))
     (:look, [wheel]) => :query(:wheel(try parse_wheel(wheel)))
@@ -94,6 +101,8 @@ fn parse_arguments(verb: Verb, words: [Str]) -> Request? {
       :command(:promise(try parse_wheel(wheel), try Style.from_name(style), try day.to_int()))
     }
     (:sell, [wheel]) => :command(:sell(try parse_wheel(wheel)))
+    (:news, []) => :query(:news)
+    (:standings, []) => :query(:standings)
     (:help, []) => :query(:help)
     (:quit, []) => :quit
     else => none

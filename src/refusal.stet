@@ -21,6 +21,7 @@ pub type Refusal =
   | fair_too_late
   | both_are_yours
   | no_such_offer
+  | too_many_offers
 
 pub fn Refusal.explanation(self) -> Text {
   match self {
@@ -42,6 +43,7 @@ pub fn Refusal.explanation(self) -> Text {
     :entries_closed => "entries for that fair have closed."
     :fair_too_late => "that wheel would be too old by then."
     :both_are_yours => "both wheels are yours. Use `move`."
+    :too_many_offers => "you've made a lot of offers. Wait a minute."
     :no_such_offer => "no such offer is open to you. One lapses when either wheel moves."
   }
 }

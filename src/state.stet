@@ -7,18 +7,20 @@ import ./fairs { Promise }
 import ./floor { Floor, WheelId }
 import ./layout { Shelf }
 import ./life { Life }
-import ./makers { Maker, Name }
+import ./makers { Maker, Name, Notice }
 import ./molds { Molds }
 import ./refusal { Refusal }
 import ./spread
 import ./verdicts { FinishedWheel, Verdict }
 
 const max_makers = 10_000
+const notices_kept = 20            // for each member
 const max_finished_wheels = 5_000  // Beyond this, the oldest is forgotten.
 
 pub type State {
   pub readonly today: Int = 1,
   pub readonly makers: store.Table<Name, Maker> = store.Table(max_rows: max_makers),
+  notices: store.Table<(Name, Int), Notice> = store.Table(),
   pub floor: Floor = Floor.new(),
   boards: store.Table<Shelf, Molds> = store.Table(),  // those that have changed
   wheels_made: Int = 0,
@@ -68,6 +70,21 @@ pub fn State.pay(edit self, name: Name, coins: Int) {
 
 pub fn State.set_brush(edit self, name: Name, brush: Molds) {
   @makers.put(name, Maker { ..@maker(name), brush })
+}
+
+// ## Notices
+
+pub fn State.tell(edit self, name: Name, text: Str) {
+  var maker = @maker(name)
+  maker.notices_sent += 1
+  @notices.insert((name, maker.notices_sent), Notice { day: @today, text })
+  @notices.remove((name, maker.notices_sent - notices_kept))
+  @makers.put(name, maker)
+}
+
+// A member's notices are numbered from 1.
+pub fn State.notices_after(self, name: Name, number: Int) -> List<Notice> {
+  @notices.all().under(name).after((name, number)).values()
 }
 
 // ## Boards

@@ -1,19 +1,24 @@
 // Handles one connection. A reply is some lines and then an empty one, and a change gets its reply
-// only once it's on disk.
+// only once it's on disk. News is sent between replies.
 import error
 import net
 import tasks
 import server/account
 import server/listener
+import server/rate
 import ./commands
 import ./door
 import ./makers { Name }
+import ./news
 import ./protocol
 import ./refusal { Refusal }
 import ./state { database }
 import ./views
 
 const max_line_size = 256
+
+// Each offer puts a notice on another member's screen.
+const offers = rate.Rate { name: "offers", n: 6, per: 1m, burst: 20 }
 
 pub const options: listener.Options = listener.Options {
   idle_timeout: 5m,
@@ -27,15 +32,19 @@ const how_to_enter = "Say `join NAME PASSWORD` to become a member, or `login NAM
 pub fn handle_connection(edit connection: listener.Connection) {
   reply(edit connection, "You are at the door of the Shared Cheese Cave.\n{how_to_enter}")
   name = admit(edit connection) else return
-  reply(edit connection, "Welcome, {name}. Say `help` to see what you can do.")
+  serve_member(edit connection, name)
+}
+
+fn serve_member(edit connection: listener.Connection, name: Name) {
+  var seen = news.bookmark(database.state(), name)
+  welcome = "Welcome, {name}. Say `help` for the commands, and `news` for what you've missed."
+  reply(edit connection, "{welcome}\n{views.status(database.state(), name)}")
 
   connection.idle_timeout = forever  // A member may only listen. TCP keepalive drops a dead one.
   loop {
-    line = connection.read_line(max_line_size).utf8_lossy()
-    if line.is_blank() {
-      connection.mark_idle()
-      continue
-    }
+    send_news(edit connection, name, edit seen)
+    line = read_line_or_news(edit connection, name, seen) else continue
+    if line.is_blank() { continue }
 
     answer = respond(name, line) catch e {
       match e {
@@ -46,6 +55,28 @@ pub fn handle_connection(edit connection: listener.Connection) {
 
     reply(edit connection, answer else return reply(edit connection, "Goodbye."))
   }
+}
+
+fn send_news(edit connection: listener.Connection, name: Name, edit seen: news.Bookmark) {
+  cave = database.state()
+  text = news.since(cave, name, seen)
+  seen = news.bookmark(cave, name)
+  connection.send(text)
+  connection.mark_idle()
+}
+
+// Returns none if there may be news before a whole line has come.
+fn read_line_or_news(
+  edit connection: listener.Connection,
+  name: Name,
+  seen: news.Bookmark,
+) -> Text? {
+  watch = database.watch(cave => news.bookmark(cave, name) != seen) catch _ {
+    fail listener.EndReason.aborted
+  }
+
+  line = try connection.read_line_or(max_line_size, watch.key, () => watch.is_due())
+  line.utf8_lossy()
 }
 
 // Returns the member who signed in, or none if the connection should close.
@@ -89,7 +120,13 @@ fn enter(connection: listener.Connection, words: [Str]) -> Name {
 fn respond(maker: Name, line: Str) -> Text? {
   match protocol.parse(line) {
     :query(query) => views.show(database.state(), maker, query)
-    :command(command) => state.change(draft => commands.run(edit draft, maker, command))
+    :command(command) => {
+      if command is :swap(_, _) and not rate.spend(offers, maker, 1) {
+        fail Refusal.too_many_offers
+      }
+
+      state.change(draft => commands.run(edit draft, maker, command))
+    }
     :quit => none
   }
 }

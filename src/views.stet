@@ -16,6 +16,9 @@ import ./wording
 pub fn show(state: State, maker: Name, query: Query) -> Text {
   match query {
     :help => protocol.help()
+    :status => status(state, maker)
+    :news => latest_notices(state, maker)
+    :standings => standings(state)
     :map => map(state, maker)
     :wheel(wheel) => look_at_wheel(state, wheel)
     :shelf(shelf) => look_at_shelf(state, shelf)
@@ -28,6 +31,59 @@ pub fn show(state: State, maker: Name, query: Query) -> Text {
       diary(state.life(wheel))
     }
   }
+}
+
+pub fn status(state: State, name: Name) -> Text {
+  maker = state.maker(name)
+  coins = maker.coins.with_noun("coin", "coins")
+  var text = "Day {state.today}. You have {coins}. Your brush: {wording.growth(maker.brush)}.\n"
+  wheels = state.floor.wheels_of(name)
+  if wheels.is_empty() {
+    text.add("You have no wheels. Read `styles`, or try `make white c6`.\n")
+  }
+
+  text.add(unicode.format_table(wheels.map(wheel => status_row(state, wheel)), []))
+  for offer in state.floor.offers {
+    if offer.concerns(name) { text.add("{wording.offer(offer)}\n") }
+  }
+
+  text
+}
+
+fn status_row(state: State, wheel: WheelId) -> List<Text> {
+  life = state.life(wheel)
+  promise = state.promises.get(wheel)
+  [
+    "#{wheel}",
+    "{state.floor.spots[wheel].shelf}",
+    life.days.size.with_noun("day", "days"),
+    wording.growth(life.condition().rind),
+    promise.map(given => "{given.style.name} on day {given.fair_day}") else "not promised",
+    if life.wants_turning() { "turn it today" } else { "" },
+  ]
+}
+
+fn latest_notices(state: State, maker: Name) -> Text {
+  notices = state.notices_after(maker, 0)
+  if notices.is_empty() { return "There's no news for you." }
+  notices.map(notice => "Day {notice.day}: {notice.text}").join("\n")
+}
+
+const standings_shown = 10
+
+// Members with equal purses share a place.
+fn standings(state: State) -> Text {
+  purses = state.makers.all().to_list().map(((name, maker)) => (name, maker.coins))
+  rows = purses
+    .sorted_by(((_, coins)) => -coins)
+    .first_items(standings_shown)
+    .map(((name, coins)) => {
+      place = 1 + purses.count(((_, others)) => others > coins)
+      row: List<Text> = ["{place}", name, "{coins}"]
+      row
+    })
+
+  unicode.format_table(rows, [:right, :left, :right])
 }
 
 const cell_width = 6
