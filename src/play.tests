@@ -1,4 +1,5 @@
 // Helpers for tests that play the game on a State, with no server.
+import server/saved_state
 import ./commands
 import ./makers { Name }
 import ./night
@@ -13,6 +14,12 @@ pub fn new_cave() -> State {
   cave
 }
 
+pub fn broken_rule(before: State, after: State) -> Text? {
+  var tx = saved_state.fake_tx("", Moment.epoch())
+  saved_state.run_rules(before, after, edit tx)
+  tx.broken_rule.map(rule => "{rule.reason}")
+}
+
 // Runs a line as the server would, so a refusal leaves the cave as it was.
 pub fn say(edit cave: State, maker: Name, line: Str) -> Text {
   match protocol.parse(line) {
@@ -20,6 +27,7 @@ pub fn say(edit cave: State, maker: Name, line: Str) -> Text {
     :command(command) => {
       var draft = copy cave
       reply = commands.run(edit draft, maker, command)
+      expect broken_rule(cave, draft) is none
       cave = draft
       reply
     }
@@ -32,5 +40,9 @@ pub fn play(edit cave: State, maker: Name, lines: [Str]) {
 }
 
 pub fn pass_nights(edit cave: State, count: Int) {
-  for _ in 0..count { night.pass(edit cave) }
+  for _ in 0..count {
+    before = copy cave
+    night.pass(edit cave)
+    expect broken_rule(before, cave) is none
+  }
 }
