@@ -1,5 +1,6 @@
 // Why a command was turned down. A refused command changes nothing.
 import ./makers
+import ./styles { Style }
 
 pub type Refusal =
   | unknown_command  // The first word isn't a command.
@@ -26,7 +27,7 @@ pub type Refusal =
 pub fn Refusal.explanation(self) -> Text {
   match self {
     :unknown_command => "that isn't a command. Try `help`."
-    :usage(form) => "say it as `{form}`."
+    :usage(form) => "say it as `{form}`.{hints(form)}"
     :bad_name => "a name is 2 to 16 letters, from a to z."
     :name_taken => "that name is taken."
     :too_many_makers => "the cooperative has no room for more members."
@@ -47,3 +48,18 @@ pub fn Refusal.explanation(self) -> Text {
     :no_such_offer => "no such offer is open to you. One lapses when either wheel moves."
   }
 }
+
+// Explains the words of a command's form that a newcomer couldn't guess.
+fn hints(form: Str) -> Text {
+  var text = ""
+  if form.contains("CULTURE") { text.add("\nA culture is white, blue, red, grey or plain.") }
+  if form.contains("WHEEL") or form.contains("MINE") { text.add("\nA wheel goes by its number.") }
+  if form.contains("SHELF") { text.add("\nShelves run from A1 to F12.") }
+  if form.contains("STYLE") {
+    text.add("\nThe styles are {Style.all.map(style => style.name).join(", ")}.")
+  }
+
+  text
+}
+
+expect Refusal.usage("move WHEEL SHELF").explanation().ends_with("Shelves run from A1 to F12.")

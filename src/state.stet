@@ -15,8 +15,12 @@ import ./spread
 import ./verdicts { FinishedWheel, Verdict }
 
 const max_makers = 10_000
-const notices_kept = 20            // for each member
-const max_finished_wheels = 5_000  // Beyond this, the oldest is forgotten.
+const notices_kept = 20  // for each member
+
+// Beyond this, the oldest is forgotten. That's never one that has just been judged, because fewer
+// wheels than this can finish in one wheel's lifetime.
+const max_finished_wheels = 5_000
+expect max_finished_wheels > layout.all_shelves().size * (verdicts.oldest_age + 1)
 
 pub type State {
   pub readonly today: Int = 1,

@@ -11,6 +11,7 @@ import ./protocol { Query }
 import ./report
 import ./state { State }
 import ./styles { Style }
+import ./verdicts
 import ./wording
 
 pub fn show(state: State, maker: Name, query: Query) -> Text {
@@ -86,20 +87,20 @@ fn standings(state: State) -> Text {
   unicode.format_table(rows, [:right, :left, :right])
 }
 
-const cell_width = 6
-
 fn map(state: State, maker: Name) -> Text {
-  var text = "  "
-  for bay in 1..=layout.bay_count { text.add("{bay}".pad_start(cell_width)) }
-  for row in 0..layout.row_count {
-    text.add("\n{layout.row_letter(row)} ")
-    for bay in 1..=layout.bay_count {
-      text.add(" {map_cell(state, maker, Shelf { row, bay })}".pad_start(cell_width))
-    }
+  var rows: List<List<Text>> = [
+    List.filled(1, "") + List.filled_by(layout.bay_count, at => "{at + 1}"),
+  ]
+  for shelves in layout.all_shelves().chunks(layout.bay_count) {
+    var row: List<Text> = ["{layout.row_letter(shelves[0].row)}"]
+    for shelf in shelves { row.push(map_cell(state, maker, shelf).pad_start(3)) }
+    rows.push(row)
   }
 
-  text.add("\n{"  door: cool, dry, drafty".pad_end(55)}back: mild and damp")
-  text + "\nYour wheels have an @. A letter is the main mold: white, blue, red or grey."
+  unicode.format_table(rows, List.filled(layout.bay_count + 1, unicode.Align.right)) + """
+    Bay 1 is by the door, in a cool, dry draft. Bay 12 is at the back, mild and damp.
+    Your wheels have an @. A letter is the main mold: white, blue, red or grey.
+    """
 }
 
 fn map_cell(state: State, maker: Name, shelf: Shelf) -> Text {
@@ -118,7 +119,7 @@ fn look_at_wheel(state: State, wheel: WheelId) -> Text {
   var lines: List<Text> = [
     "#{wheel} is {spot.owner}'s, on {spot.shelf}. It's {age} old.",
     "Starter: {life.culture?.name else "plain"}. Rind: {wording.growth(condition.rind)}.",
-    "It looks {wording.shape(condition)}.",
+    "It's {wording.shape(condition)}.",
   ]
   if state.promises.get(wheel) is some(promise) { lines.push("It's {wording.promise(promise)}.") }
   if life.wants_turning() { lines.push("It wants turning today.") }
@@ -175,7 +176,11 @@ fn style_guide() -> Text {
     "{style.name} (up to {style.value} coins): {wants}\n  {styles.recipe(style)}"
   })
 
-  entries.join("\n") + "\nEvery wheel needs turning. Warmer shelves ripen a wheel sooner."
+  """
+    {entries.join("\n")}
+    Every wheel needs turning. Warmer shelves ripen it sooner, and drier ones firm it.
+    Milk costs {makers.milk_price} coins, and a shelf {makers.nightly_rent} a night. At {verdicts.oldest_age} days old, a wheel goes to market.
+    """
 }
 
 fn fair_calendar(state: State) -> Text {

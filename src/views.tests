@@ -25,3 +25,29 @@ test "news goes to the member that it concerns, who keeps the latest twenty noti
   expect notices.size == 20 and notices[19] == "Day 1: ann called off offer 30."
   expect say(edit cave, each("ann", "cy"), "news") == "There's no news for you."
 }
+
+test "the map stays lined up as wheels' numbers grow" {
+  var cave = new_cave()
+  for n in 1..=1000 {
+    play(edit cave, "ann", ["make white c6"])
+    if n < 1000 {
+      _ = cave.finish(WheelId(n), verdicts.at_market(cave.life(WheelId(n))))
+    }
+  }
+
+  grid = say(edit cave, "ann", "map").lines()
+  expect grid[3].contains(" @1000w ") and grid[..7].all(line => line.size == grid[0].size)
+}
+
+test "the standings show ten of the most members that there can be" {
+  var cave = new_cave()
+  for n in 3..10_000 {
+    letters = n.zero_pad(4).bytes.map(digit => digit - '0' + 'a').utf8_lossy()
+    cave.add_maker(letters, "hash")
+  }
+
+  expect cave.add_maker("late", "hash") fails :too_many_makers
+  cave.pay("cy", 1)
+  table_rows = squeezed(say(edit cave, "ann", "standings"))
+  expect table_rows.size == 10 and table_rows[..2] == ["1 cy 101", "2 aaad 100"]
+}

@@ -38,7 +38,7 @@ expect growth(Molds { white: 3, red: 615 }) == "61% red and a trace of white"
 
 pub fn shape(condition: Condition) -> Text {
   form = match condition.sag {
-    0 => "even"
+    0 => "evenly shaped"
     1..=9 => "a little lopsided"
     else => "badly slumped"
   }
