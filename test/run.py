@@ -1,8 +1,10 @@
 #!/usr/bin/env python3
 """Drives the built server over real sockets. The test runner sets PROGRAM and PORT."""
 import os
+import re
 import socket
 import subprocess
+import time
 from concurrent.futures import ThreadPoolExecutor
 
 PORT = int(os.environ["PORT"])
@@ -45,9 +47,57 @@ class Player:
         return self.read_reply()
 
 
+# Eighteen members with four wheels each fill the cave.
 NAMES = [f"maker{letter}" for letter in "abcdefghijklmnopqr"]
+SHELVES = [f"{row}{bay}" for row in "ABCDEF" for bay in range(1, 13)]
+CULTURES = ["white", "blue", "red", "grey", "plain"]
 
-with Server() as server, ThreadPoolExecutor(len(NAMES)) as pool:
-    players = list(pool.map(lambda name: Player("join", name), NAMES))
-    server.terminate()
-    assert server.wait(10) == 0
+
+def claim_shelves(player):
+    """Everyone goes for the same shelves, in the same order. Returns the wheels that were made."""
+    replies = [player.say(f"make {CULTURES[at % 5]} {shelf}") for at, shelf in enumerate(SHELVES)]
+    return re.findall(r"press wheel #(\d+)", "".join(replies))
+
+
+def tend_to_the_end(player, wheels):
+    """Handles the wheels until each has been judged."""
+    deadline = time.monotonic() + 120
+    while "You have no wheels" not in player.say("status"):
+        assert time.monotonic() < deadline, "the days aren't passing"
+        for wheel in wheels:
+            for verb in ["turn", "wash", "sample", "diary"]:
+                assert not player.say(f"{verb} {wheel}").startswith("Trouble")
+        assert "Bay 1" in player.say("map")
+        time.sleep(0.2)
+
+
+with ThreadPoolExecutor(len(NAMES)) as pool:
+    with Server("--day", "8760h"):
+        players = list(pool.map(lambda name: Player("join", name), NAMES))
+        wheels = list(pool.map(claim_shelves, players))
+        assert all(len(own) == 4 for own in wheels) and len(set(sum(wheels, []))) == len(SHELVES)
+        offer = re.match(r"Offer (\d+)", players[0].say(f"swap {wheels[0][0]} {wheels[1][0]}"))
+        assert players[1].say(f"accept {offer[1]}").startswith("Swapped")
+        for player, own in zip(players, wheels):
+            assert "is promised" in player.say(f"promise {own[0]} harlequin 56")
+        full_map = players[0].say("map")
+
+    # Leaving that block killed the server.
+    with Server("--day", "8760h"):
+        assert Player("login", NAMES[0]).say("map") == full_map
+
+    with Server("--day", "200ms") as server:
+        players = [Player("login", name) for name in NAMES]
+        list(pool.map(tend_to_the_end, players, wheels))
+        for player, own in zip(players, wheels):
+            reports = [player.say(f"look {wheel}") for wheel in own]
+            assert all("What shaped it:\n  Day" in report for report in reports)
+            assert "at the Carnival" in reports[0] and "aged 60 days" in reports[1]
+
+            # The purse is the first 100 coins and the earnings, less the milk and the rent.
+            earned = sum(int(re.search(r"for (\d+) coin", report)[1]) for report in reports)
+            nights = sum(int(re.search(r"aged (\d+) day", report)[1]) for report in reports)
+            assert f"You have {100 + earned - 40 - nights} coin" in player.say("status")
+
+        server.terminate()
+        assert server.wait(10) == 0
