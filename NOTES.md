@@ -12,3 +12,19 @@
 5. What the judges say about my wheel really happened, on the days that they name.
 6. A wheel that I promised is judged at that fair, as that style, and I'm paid for a wheel only once.
 7. Whatever the server has confirmed is still there after a crash.
+
+## Other rules
+- A name is 2 to 16 letters, and case is ignored in everything but passwords. A password is one word of at least 8 characters, and can't be changed or recovered.
+- Before sign-in, a wrong password, five silent minutes or any line but `join` or `login` closes the connection. A line over 256 bytes always does.
+- A member starts with 100 coins. Milk costs 10, and each wheel's shelf costs 1 a night. A member may keep four wheels, and may go into debt, but while in debt can make a wheel only if they have none.
+- Anyone may look at any wheel, shelf or diary. Only its owner may turn, wash, sample, move, promise or sell a wheel, or scrub the board under it.
+- A wheel can be turned once and washed once a day, and both take effect overnight. Only the shelf that it spends the night on counts.
+- A soft wheel sags from its fourth night without a turn, and a young one cracks in air under 80% humidity. Neither heals.
+- Each day of sampling makes one bore. The first two are free, and each later one costs 3 points. A bore or a crack helps blue to grow.
+- Air carries mold and moisture to the four shelves beside a wheel. It carries most mold toward the back.
+- Mold on a board fades, except in the damp corners (A11, A12, F11 and F12), whose boards begin with wild grey. Each member has their own brush, which keeps its mold until it's rinsed.
+- A wheel has one offer out at a time. Either side may decline it, and it lapses, with no notice, if either wheel leaves its shelf. Promised wheels can be moved and swapped.
+- There's a fair at dawn on every seventh day, and entries close three days before. A promise can't be changed, and the wheel can't be sold meanwhile.
+- A score of 90 wins gold, 75 silver and 50 bronze. A ribbon pays 1.5 times the market price, or double for the featured style, and a coin for each day's notice. The top ribbon is best in show, for 30 more, and every wheel in a tie gets that in full. Without a ribbon, a wheel earns nothing.
+- The market pays a style's value times the score, for whichever style pays best. A wheel can be sold after one night, and is sold for its owner after 60.
+- The cave has room for 10,000 members, and keeps 5,000 finished wheels and each member's latest 20 notices. One address may join 100 times at once and then 30 times an hour, and a member may make 20 offers at once and then 6 a minute.
