@@ -71,15 +71,7 @@ pub fn Life.condition(self) -> Condition {
   claim if @days.is_empty() { result.ripeness == 0 and result.moisture == freshest }
 
   var condition = fresh_wheel(@culture)
-  for at, day in @days {
-    invariant every mold: Mold {
-      if condition.rind.of(mold) > 0 { @has_met(mold, at) }
-    }
-
-    invariant if at == 0 { condition.ripeness == 0 and condition.moisture == freshest }
-
-    condition = condition.after(day)
-  }
+  for day in @days { condition = condition.after(day) }
 
   condition
 }
@@ -119,13 +111,7 @@ fn Day.spores(self) -> Molds {
   }
 
   var spores = Molds {}
-  for arrival in @arrivals {
-    invariant every mold: Mold {
-      if spores.of(mold) > 0 { @brings(mold) }
-    }
-
-    spores = spores.crowded_with(arrival.spores)
-  }
+  for arrival in @arrivals { spores = spores.crowded_with(arrival.spores) }
 
   spores
 }

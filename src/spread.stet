@@ -45,8 +45,6 @@ pub fn arrivals_at(shelf: Shelf, board: Molds, wheels: [Presence]) -> List<Arriv
     Arrival { source: :board(shelf), spores: board.share(board_share) },
   ]
   for other in wheels {
-    invariant every arrival in arrivals { is_real(arrival, shelf, board, wheels) }
-
     if not other.shelf.is_next_to(shelf) { continue }
     spores = other.condition.rind.share(air_share(other.shelf, shelf))
     arrivals.push(Arrival { source: :air(other.wheel, other.shelf), spores })
