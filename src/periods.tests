@@ -25,11 +25,12 @@ fn really_happened(period: Period, life: Life, style: Style) -> Bool {
       life.days[at].arrivals.any(each => each.source == source and each.spores.of(mold) > 0)
     })
     :spread(mold, from, to) => before.rind.of(mold) == from < to == after.rind.of(mold)
-    :washed(times) => days.count(day => day.care.wash is not none) == times > 0
+    :washed(times) => days.count(day => day.care.wash is not none) == times
+      and [first, last].all(at => life.days[at].care.wash is not none)
     :sagged(points) =>
       days.all(day => not day.care.is_turned) and after.sag - before.sag == points > 0
-    :cracked(times) =>
-      days.all(day => day.climate.humidity < 80) and after.cracks - before.cracks == times
+    :cracked(times) => days.all(day => day.climate.humidity < 80)
+      and after.cracks - before.cracks == times == days.size
     :overripened => rewound(life, first + 1).ripeness > style.ripeness
     :bored(_) => false
   }
