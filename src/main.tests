@@ -126,6 +126,65 @@ test "whatever fails, a swap happens whole or not at all, and a confirmed one is
   })
 }
 
+// Signs in on a new connection. This is one reply, so it shows the cave at one moment.
+fn status_of(name: Str, connection: Str) -> List<Text> {
+  (welcome, _news) = knock(connection, "login {name} curds-and-whey").cut_text("\n\n")
+  welcome.lines()[1..].map(line => line.words().list().join(" "))
+}
+
+test "whatever fails, a night with its rent, fair and prize happens whole, and only once" {
+  set_time_limit(120s)
+  with_server(() => {
+    join(["ann"])
+    for line in ["make white c6", "promise 1 bloomy 14", "make plain f1"] { _ = send("ann", line) }
+    sleep_through(12)
+    dusk = status_of("ann", "before")
+    expect dusk[0].starts_with("Day 13. You have 56 coins.") and dusk.size == 3
+
+    heard = simulate(() => {
+      sleep_through(1)
+      listen("before")
+    })
+
+    // The night costs 2 coins in rent, and #1 wins 119.
+    dawn: List<Text> = [
+      "Day 14. You have 173 coins. Your brush: clean.",
+      "#2 F1 13 days clean not promised turn it today",
+    ]
+    seen = status_of("ann", "after")
+    expect seen == dawn or (seen == dusk and not heard.contains("Day 14"))
+
+    // A night that wasn't saved is tried again within a minute, and one that was isn't repeated.
+    wait(70s)
+    power_loss()
+    start([])
+    wait(3s)
+    expect status_of("ann", "later") == dawn
+    expect send("later", "look c6").ends_with("Board: 48% white.\nIt's free.")
+    expect send("later", "news")
+      == "Day 14: #1 scored 76 as bloomy: silver and best in show at the Blossom Fair, for 119 coins. See `look 1`."
+  })
+}
+
+test "whatever fails, a confirmed sale is kept, and selling again doesn't pay twice" {
+  with_server(() => {
+    join(["ann"])
+    _ = send("ann", "make white c6")
+    sleep_through(10)
+    answer = simulate(() => send("ann", "sell 1"))
+
+    _ = knock("again", "login ann curds-and-whey")
+    retry = send("again", "sell 1")
+    was_saved = retry == "No: there's no such wheel in the cave."
+    expect was_saved or (retry.contains("sold at market") and not answer.contains("sold at market"))
+
+    power_loss()
+    start([])
+    expect status_of("ann", "later")[0].starts_with("Day 11. You have 108 coins.")
+    expect send("later", "look 1").contains("sold at market, for 28 coins.")
+  })
+}
+
 test "a member who's only listening hears of offers, dawns and verdicts" {
   with_server(() => {
     join(["ann", "bo"])
