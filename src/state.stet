@@ -1,4 +1,6 @@
 // The stored data, and the rules that every change to it has to follow.
+part audit
+
 import server/rules
 import server/saved_state
 import server/store
@@ -50,43 +52,6 @@ pub State is saved_state.Stored {
     tx.guard_rule("a wheel is judged once, by its record", judges_by_record(before, after))
     tx.guard_rule("a promise ends only at its fair", keeps_promises(before, after))
   }
-}
-
-fn keeps_wheels(before: State, after: State) -> Bool {
-  after.floor.spots.size == after.lives.size()
-    and after.floor.spots.all((wheel, _) => after.lives.has(wheel))
-    and before.floor.spots.all(
-      (wheel, _) => after.floor.spots.has(wheel) != after.finished.has(wheel)
-    )
-}
-
-fn keeps_records(before: State, after: State) -> Bool {
-  after.lives.all_changes(before.lives, (wheel, old_life, new_life) => {
-    was = old_life else return true
-    now = new_life else after.finished.get(wheel)?.life else return false
-    now.culture == was.culture
-      and now.made_on == was.made_on
-      and now.days.first_items(was.days.size) == was.days
-  })
-}
-
-fn judges_by_record(before: State, after: State) -> Bool {
-  after.finished.all_changes(before.finished, (wheel, earlier, judged) => {
-    FinishedWheel { owner, life, verdict } = judged else return true
-    earlier is none
-      and before.floor.spots.get(wheel)?.owner == owner
-      and verdict.faults == grading.faults(life, verdict.style)
-  })
-}
-
-fn keeps_promises(before: State, after: State) -> Bool {
-  after.promises.all_changes(before.promises, (wheel, given, _) => {
-    promise = given else return true
-    verdict = after.finished.get(wheel)?.verdict else return false
-    after.today == promise.fair_day
-      and verdict.style == promise.style
-      and verdict.outlet is :fair(_, _)
-  })
 }
 
 // Runs `apply` on a draft of the State, and waits until its edits are on disk. If it's refused,
