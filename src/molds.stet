@@ -46,9 +46,7 @@ pub fn Molds.share(self, percent: Percent) -> Molds {
 
 // Puts two growths on one surface. If they don't fit, every mold gives way in proportion.
 pub fn Molds.crowded_with(self, other: Molds) -> Molds {
-  claim every mold: Mold {
-    if result.of(mold) > 0 { @of(mold) > 0 or other.of(mold) > 0 }
-  }
+  claim every mold: Mold { result.of(mold) <= @of(mold) + other.of(mold) }
 
   wanted = max(@total() + other.total(), whole)
   each_mold(mold => (@of(mold) + other.of(mold)) * whole / wanted)

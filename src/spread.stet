@@ -3,6 +3,7 @@ import ./air { Presence }
 import ./layout { Percent, Shelf }
 import ./life { Arrival }
 import ./molds { Mold, Molds }
+import ./sources { comes_from }
 
 // The part of a source's mold that reaches a wheel in one night.
 const upwind_share: Percent = 1
@@ -16,30 +17,10 @@ fn air_share(from: Shelf, to: Shelf) -> Percent {
   if from.bay < to.bay { downwind_share } else { upwind_share }
 }
 
-spec fn comes_from(spores: Molds, source: Molds) -> Bool {
-  every mold: Mold { spores.of(mold) <= source.of(mold) }
-}
-
-spec fn is_real(arrival: Arrival, shelf: Shelf, board: Molds, wheels: [Presence]) -> Bool {
-  match arrival.source {
-    :brush => false
-    :board(at) => at == shelf and comes_from(arrival.spores, board)
-    :air(wheel, at) => any other in wheels {
-      other.wheel == wheel
-        and other.shelf == at
-        and at != shelf
-        and -1 <= at.row - shelf.row <= 1
-        and -1 <= at.bay - shelf.bay <= 1
-        and (at.row == shelf.row or at.bay == shelf.bay)
-        and comes_from(arrival.spores, other.condition.rind)
-    }
-  }
-}
-
 // The spores that settle overnight on the wheel at `shelf`.
 pub fn arrivals_at(shelf: Shelf, board: Molds, wheels: [Presence]) -> List<Arrival> {
   // Each arrival names its own board or a wheel next to it, which really has that much mold.
-  claim every arrival in result { is_real(arrival, shelf, board, wheels) }
+  claim every arrival in result { sources.is_real(arrival, shelf, board, none, wheels) }
 
   var arrivals: List<Arrival> = [
     Arrival { source: :board(shelf), spores: board.share(board_share) },
@@ -61,9 +42,7 @@ pub fn original_board(shelf: Shelf) -> Molds {
 // A board after a night under `rind`, which is clean if the shelf is free. Its mold fades, except
 // in a damp corner.
 pub fn board_after_night(shelf: Shelf, board: Molds, rind: Molds) -> Molds {
-  claim every mold: Mold {
-    if result.of(mold) > 0 { board.of(mold) > 0 or rind.of(mold) > 0 }
-  }
+  claim comes_from(result, board, rind)
 
   lasting = if shelf.is_in_a_damp_corner() { board } else { board.share(90) }
   lasting.crowded_with(rind.share(10))
@@ -73,9 +52,7 @@ pub fn board_after_night(shelf: Shelf, board: Molds, rind: Molds) -> Molds {
 pub fn brush_over(edit brush: Molds, rind: Molds) -> Molds {
   // A brush leaves only what it carried, and picks up only what's on the rind.
   claim comes_from(result, old brush)
-  claim every mold: Mold {
-    if brush.of(mold) > 0 { (old brush).of(mold) > 0 or rind.of(mold) > 0 }
-  }
+  claim comes_from(brush, old brush, rind)
 
   left_behind = brush.share(25)
   brush = brush.share(50).crowded_with(rind.share(50))

@@ -9,10 +9,11 @@ import ./fairs { Promise }
 import ./floor { Floor, WheelId }
 import ./grading
 import ./layout { Shelf }
-import ./life { Life }
+import ./life { Care, Life }
 import ./makers { Maker, Name, Notice }
 import ./molds { Molds }
 import ./refusal { Refusal }
+import ./sources { comes_from }
 import ./spread
 import ./verdicts { FinishedWheel, Verdict }
 
@@ -51,6 +52,12 @@ pub State is saved_state.Stored {
     tx.guard_rule("a wheel's past is never rewritten", keeps_records(before, after))
     tx.guard_rule("a wheel is judged once, by its record", judges_by_record(before, after))
     tx.guard_rule("a promise ends only at its fair", keeps_promises(before, after))
+
+    // The wheels that lay in the cave overnight. A change that isn't a night has none.
+    dusk = if is_night(before, after) { before.presences() } else { [] }
+    tx.guard_rule("a board's mold has a source", boards_have_sources(before, after, dusk))
+    tx.guard_rule("a brush's mold has a source", brushes_have_sources(before, after))
+    tx.guard_rule("a record has only what the wheel met", records_what_it_met(before, after, dusk))
   }
 }
 

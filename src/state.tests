@@ -1,11 +1,14 @@
 // These tests break each of the store's rules on purpose, which the commands never do.
+import ./life { Arrival }
+import ./night
 import ./play { broken_rule, new_cave, pass_nights, play }
 
 const promised = WheelId(1)
 const unpromised = WheelId(2)
 const sold = WheelId(3)
 
-fn is_allowed(make_edit: fn(edit State) fails Refusal) -> Bool {
+// Returns the name of the rule that the edit breaks.
+fn broken_by(make_edit: fn(edit State) fails Refusal) -> Text? {
   var before = new_cave()
   play(edit before, "ann", ["make white c6", "make red c9", "make blue a1", "promise 1 bloomy 14"])
   pass_nights(edit before, 2)
@@ -13,8 +16,10 @@ fn is_allowed(make_edit: fn(edit State) fails Refusal) -> Bool {
 
   var after = copy before
   make_edit(edit after)
-  broken_rule(before, after) is none
+  broken_rule(before, after)
 }
+
+fn is_allowed(make_edit: fn(edit State) fails Refusal) -> Bool { broken_by(make_edit) is none }
 
 fn sell(edit cave: State, wheel: WheelId) {
   _ = cave.finish(wheel, verdicts.at_market(cave.life(wheel)))
@@ -50,6 +55,81 @@ test "a grade can't be made up, or changed later" {
 test "a promise can't be dodged" {
   expect not is_allowed(cave => sell(edit cave, promised))
   expect not is_allowed(cave => cave.promises.remove(promised))
+}
+
+const c5 = Shelf { row: 2, bay: 5 }
+const c6 = Shelf { row: 2, bay: 6 }  // under the promised wheel, which is white
+const a12 = Shelf { row: 0, bay: 12 }
+
+test "a board can't gain mold, except overnight from the rind on it" {
+  expect is_allowed(cave => cave.set_board(c6, Molds {}))
+  expect broken_by(cave => match each(0..5) {
+    0 => cave.set_board(c5, Molds { blue: 500 })
+    1 => cave.set_board(a12, Molds { grey: 601 })
+    2 => cave.set_board(c6, Molds { white: cave.board(c6).white + 1 })
+    3 => {
+      night.pass(edit cave)
+      cave.set_board(c5, Molds { white: 1 })
+    }
+    else => {
+      night.pass(edit cave)
+      cave.set_board(c6, each(Molds { blue: 1 }, Molds { white: 500 }))
+    }
+  }) == "a board's mold has a source"
+}
+
+test "a brush can't gain mold, except from the wheel that it washes" {
+  expect broken_by(cave => match each(0..3) {
+    0 => cave.set_brush("ann", Molds { white: 1 })
+    1 => {
+      play(edit cave, "ann", ["wash 1"])
+      cave.set_brush("ann", Molds { red: 1 })
+    }
+    else => {
+      play(edit cave, "ann", ["wash 1"])
+      cave.set_brush("bo", Molds { white: 1 })
+    }
+  }) == "a brush's mold has a source"
+}
+
+const false_record = "a record has only what the wheel met"
+
+test "a night can't record mold, air, care or a shelf that the wheel didn't have" {
+  // The red wheel is three shelves away, and the board has a little white.
+  made_up = [
+    Arrival { source: :air(unpromised, Shelf { row: 2, bay: 9 }), spores: Molds { red: 1 } },
+    Arrival { source: :air(unpromised, c5), spores: Molds { red: 1 } },
+    Arrival { source: :board(c6), spores: Molds { blue: 1 } },
+    Arrival { source: :board(c5), spores: Molds { white: 1 } },
+    Arrival { source: :brush, spores: Molds { white: 1 } },
+  ]
+  expect broken_by(cave => {
+    night.pass(edit cave)
+    _ = cave.lives.update(promised, life => match each(0..6) {
+      0 => life.days[2].arrivals.push(made_up[each(0..made_up.size)])
+      1 => life.days[2].climate.humidity += 1
+      2 => life.days[2].care.is_turned = true
+      3 => life.days[2].shelf = c5
+      4 => life.days.push(copy life.days[2])
+      else => life.care_today.wash = Molds { blue: 1 }
+    })
+  }) == false_record
+}
+
+test "a command can't add a day to a record, or mold that wasn't on the brush" {
+  expect broken_by(cave => {
+    var life = cave.life(promised)
+    match each(0..3) {
+      0 => life.days.push(copy life.days[1])
+      1 => life.care_today.wash = Molds { blue: 1 }
+      else => {
+        _ = cave.add_wheel("bo", c5, life)
+        return
+      }
+    }
+
+    cave.set_life(promised, life)
+  }) == false_record
 }
 
 test "the oldest verdict makes way once the archive is full" {

@@ -1,0 +1,48 @@
+// What counts as a real source of mold. This is for claims and the rules on saved data, and the
+// code that spreads mold mustn't use it.
+import ./air { Presence }
+import ./layout { Shelf }
+import ./life { Arrival }
+import ./molds { Molds }
+
+// Whether there's no more of any mold than the two sources had between them.
+pub fn comes_from(growth: Molds, source: Molds, other: Molds = Molds {}) -> Bool {
+  growth.white <= source.white + other.white
+    and growth.blue <= source.blue + other.blue
+    and growth.red <= source.red + other.red
+    and growth.grey <= source.grey + other.grey
+}
+
+// Whether these spores could reach a wheel on `shelf`. `wash` is what a brush left on it, if any
+// did.
+pub fn is_real(
+  arrival: Arrival,
+  shelf: Shelf,
+  board: Molds,
+  wash: Molds?,
+  wheels: [Presence],
+) -> Bool {
+  match arrival.source {
+    :brush => wash is some(left) and comes_from(arrival.spores, left)
+    :board(at) => at == shelf and comes_from(arrival.spores, board)
+    :air(wheel, at) => touches(at, shelf) and wheels.any(other => {
+      other.wheel == wheel
+        and other.shelf == at
+        and comes_from(arrival.spores, other.condition.rind)
+    })
+  }
+}
+
+fn touches(a: Shelf, b: Shelf) -> Bool {
+  a != b
+    and -1 <= a.row - b.row <= 1
+    and -1 <= a.bay - b.bay <= 1
+    and (a.row == b.row or a.bay == b.bay)
+}
+
+// Whether a board has only its own mold and that of the rind that lay on it.
+pub fn is_real_board(board: Molds, shelf: Shelf, earlier: Molds, wheels: [Presence]) -> Bool {
+  comes_from(board, earlier) or wheels.any(above => {
+    above.shelf == shelf and comes_from(board, earlier, above.condition.rind)
+  })
+}
