@@ -1,12 +1,22 @@
 // The tests behind `State.rules`. Each compares the cave before a change with the cave after it.
 part of state
 
+fn is_night(before: State, after: State) -> Bool { after.today != before.today }
+
+// ## Wheels and their records
+
 fn keeps_wheels(before: State, after: State) -> Bool {
   after.floor.spots.size == after.lives.size()
     and after.floor.spots.all((wheel, _) => after.lives.has(wheel))
     and before.floor.spots.all(
       (wheel, _) => after.floor.spots.has(wheel) != after.finished.has(wheel)
     )
+}
+
+fn keeps_owners(before: State, after: State) -> Bool {
+  every wheel, spot in before.floor.spots {
+    if after.floor.spots.get(wheel) is some(now) { now.owner == spot.owner }
+  }
 }
 
 fn keeps_records(before: State, after: State) -> Bool {
@@ -19,14 +29,30 @@ fn keeps_records(before: State, after: State) -> Bool {
   })
 }
 
+// The judges and the diary work out a day's date from its position in the record.
+fn keeps_dates(before: State, after: State) -> Bool {
+  if is_night(before, after) {
+    return after.lives.all().values().all(life => life.made_on + life.days.size == after.today)
+  }
+
+  after.lives.all_new_values(
+    before.lives,
+    life => life.made_on + life.days.size,
+    day => day == after.today,
+  )
+}
+
 fn judges_by_record(before: State, after: State) -> Bool {
   after.finished.all_changes(before.finished, (wheel, earlier, judged) => {
-    FinishedWheel { owner, life, verdict } = judged else return true
+    FinishedWheel { owner, life, verdict } =
+      judged else return after.finished.size() >= max_finished_wheels
     earlier is none
       and before.floor.spots.get(wheel)?.owner == owner
       and verdict.faults == grading.faults(life, verdict.style)
   })
 }
+
+// ## Promises and money
 
 fn keeps_promises(before: State, after: State) -> Bool {
   after.promises.all_changes(before.promises, (wheel, given, _) => {
@@ -38,9 +64,68 @@ fn keeps_promises(before: State, after: State) -> Bool {
   })
 }
 
-// ## Mold
+fn has_no_stale_promise(state: State) -> Bool {
+  state.promises.all().to_list().all(((wheel, promise)) => {
+    state.floor.spots.has(wheel) and state.today < promise.fair_day
+  })
+}
 
-fn is_night(before: State, after: State) -> Bool { after.today != before.today }
+// Only a promised wheel goes to a fair, and only an unpromised one to market.
+fn awards_what_was_earned(before: State, after: State) -> Bool {
+  after.finished.all_changes(before.finished, (wheel, _, judged) => {
+    verdict = judged?.verdict else return true
+    score = verdict.faults.score()
+    promise = before.promises.get(wheel)
+      else return verdict.outlet is :market and verdict.coins == verdict.style.value * score / 100
+
+    top = top_score(before, after, promise.fair_day)
+    verdict.outlet == :fair(promise.fair_day, fairs.is_best_in_show(score, top))
+      and verdict.coins == fairs.prize(promise, score, top)
+  })
+}
+
+// The best score that this change gave to a wheel that was promised to that day's fair.
+fn top_score(before: State, after: State, fair_day: Int) -> Percent {
+  var top: Percent = 0
+  for (wheel, promise) in before.promises.all().to_list() {
+    if promise.fair_day != fair_day { continue }
+    top = max(top, after.finished.read(wheel, judged => judged.verdict.faults.score()) else 0)
+  }
+
+  top
+}
+
+// A purse changes by just what's due, whether or not the change has touched it.
+fn purses_add_up(before: State, after: State) -> Bool {
+  owed = dues(before, after)
+  owed.all((name, due) => gain(before, after, name) == due)
+    and after.makers.all_changes(before.makers, (name, _, _) => {
+      gain(before, after, name) == (owed.get(name) else 0)
+    })
+}
+
+fn gain(before: State, after: State, name: Name) -> Int? {
+  (try after.makers.get(name)).coins - (before.makers.get(name)?.coins else makers.starting_coins)
+}
+
+// A member is paid for each wheel that has left the cave, and charged for milk and rent.
+fn dues(before: State, after: State) -> Map<Name, Int> {
+  var owed = Map<Name, Int>()
+  for wheel, spot in before.floor.spots {
+    if is_night(before, after) { owed.get_or_insert(spot.owner, 0) -= makers.nightly_rent }
+    if after.finished.read(wheel, judged => judged.verdict.coins) is some(coins) {
+      owed.get_or_insert(spot.owner, 0) += coins
+    }
+  }
+
+  for wheel, spot in after.floor.spots {
+    if not before.floor.spots.has(wheel) { owed.get_or_insert(spot.owner, 0) -= makers.milk_price }
+  }
+
+  owed
+}
+
+// ## Mold
 
 fn boards_have_sources(before: State, after: State, dusk: [Presence]) -> Bool {
   after.boards.all_changes(before.boards, (shelf, _, _) => {

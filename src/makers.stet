@@ -4,7 +4,7 @@ import ./molds { Molds }
 // A name has only lower-case letters, so it can't pass for another or disturb a terminal.
 pub type Name = Text where 2 <= it.size <= 16 and it.bytes.all(byte => byte is 'a'..='z')
 
-const starting_coins = 100
+pub const starting_coins = 100
 pub const milk_price = 10
 pub const nightly_rent = 1
 pub const max_shelves = 4

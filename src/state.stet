@@ -8,7 +8,7 @@ import ./air { Presence }
 import ./fairs { Promise }
 import ./floor { Floor, WheelId }
 import ./grading
-import ./layout { Shelf }
+import ./layout { Percent, Shelf }
 import ./life { Care, Life }
 import ./makers { Maker, Name, Notice }
 import ./molds { Molds }
@@ -49,15 +49,20 @@ pub State is saved_state.Stored {
   // This runs after every change, and nothing is saved if a rule is broken.
   fn rules(before: State, after: State, edit tx: saved_state.Tx) {
     tx.guard_rule("every wheel is on a shelf until it's judged", keeps_wheels(before, after))
+    tx.guard_rule("a wheel keeps its owner", keeps_owners(before, after))
     tx.guard_rule("a wheel's past is never rewritten", keeps_records(before, after))
     tx.guard_rule("a wheel is judged once, by its record", judges_by_record(before, after))
     tx.guard_rule("a promise ends only at its fair", keeps_promises(before, after))
+    tx.guard_rule("no promise outlasts its fair or its wheel", has_no_stale_promise(after))
+    tx.guard_rule("a verdict awards what was earned", awards_what_was_earned(before, after))
 
     // The wheels that lay in the cave overnight. A change that isn't a night has none.
     dusk = if is_night(before, after) { before.presences() } else { [] }
     tx.guard_rule("a board's mold has a source", boards_have_sources(before, after, dusk))
     tx.guard_rule("a brush's mold has a source", brushes_have_sources(before, after))
     tx.guard_rule("a record has only what the wheel met", records_what_it_met(before, after, dusk))
+    tx.guard_rule("a record keeps up with the calendar", keeps_dates(before, after))
+    tx.guard_rule("a purse changes by what's due", purses_add_up(before, after))
   }
 }
 

@@ -7,6 +7,10 @@ const promised = WheelId(1)
 const unpromised = WheelId(2)
 const sold = WheelId(3)
 
+const c5 = Shelf { row: 2, bay: 5 }
+const c6 = Shelf { row: 2, bay: 6 }  // under the promised wheel, which is white
+const a12 = Shelf { row: 0, bay: 12 }
+
 // Returns the name of the rule that the edit breaks.
 fn broken_by(make_edit: fn(edit State) fails Refusal) -> Text? {
   var before = new_cave()
@@ -57,9 +61,90 @@ test "a promise can't be dodged" {
   expect not is_allowed(cave => cave.promises.remove(promised))
 }
 
-const c5 = Shelf { row: 2, bay: 5 }
-const c6 = Shelf { row: 2, bay: 6 }  // under the promised wheel, which is white
-const a12 = Shelf { row: 0, bay: 12 }
+test "a verdict isn't forgotten while the archive has room" {
+  expect broken_by(cave => cave.finished.remove(sold)) == "a wheel is judged once, by its record"
+}
+
+test "a wheel can't change hands" {
+  expect broken_by(cave => {
+    _ = cave.floor.remove(promised)
+    cave.floor.place("bo", promised, c6)
+  }) == "a wheel keeps its owner"
+}
+
+test "a day can't pass a wheel by, and a wheel can't be backdated" {
+  expect broken_by(cave => {
+    if each(false, true) { return cave.begin_next_day() }
+    _ = cave.add_wheel("bo", c5, Life { culture: none, made_on: 1 })
+  }) == "a record keeps up with the calendar"
+}
+
+test "a promise can't stay open once its fair has come, or its wheel has gone" {
+  stale = "no promise outlasts its fair or its wheel"
+  expect broken_by(cave => cave.add_promise(sold, cave.promises.all().values()[0])) == stale
+  expect broken_by(cave => {
+    night.pass(edit cave)
+    cave.add_promise(unpromised, Promise { style: :washed, fair_day: cave.today, given_on: 1 })
+  }) == stale
+}
+
+test "the market pays its price, and no prizes" {
+  expect broken_by(cave => {
+    var verdict = verdicts.at_market(cave.life(unpromised))
+    if each(false, true) { verdict.coins += each(-1, 1) } else { verdict.outlet = :fair(3, false) }
+    _ = cave.finish(unpromised, verdict)
+  }) == "a verdict awards what was earned"
+}
+
+test "a fair pays its prize, and only its top wheel is best in show" {
+  var dusk = new_cave()
+  play(edit dusk, "ann", ["make white b6", "promise 1 bloomy 14"])
+  play(edit dusk, "bo", ["make white e8", "promise 2 bloomy 14"])
+  pass_nights(edit dusk, 12)
+
+  var dawn = copy dusk
+  night.pass(edit dawn)
+  expect broken_rule(dusk, dawn) is none
+  expect dawn.finished.all().values().map(judged => judged.verdict.outlet)
+    == [:fair(14, true), :fair(14, false)]
+
+  (extra, is_best) = each((1, false), (0, true), (fairs.best_in_show_prize, true))
+  dawn.pay("bo", extra)
+  _ = dawn.finished.update(WheelId(2), judged => {
+    judged.verdict.coins += extra
+    judged.verdict.outlet = :fair(14, is_best)
+  })
+
+  expect broken_rule(dusk, dawn) == "a verdict awards what was earned"
+}
+
+test "nobody is paid twice, left unpaid, or let off a charge" {
+  expect broken_by(cave => match each(0..7) {
+    0 => cave.pay("bo", each(-1, 1))
+    1 => {
+      sell(edit cave, unpromised)
+      cave.pay("ann", 1)
+    }
+    2 => {
+      cave.add_maker("di", "hash")
+      cave.pay("di", 1)
+    }
+    3 => cave.makers.remove("cy")
+    4 => {
+      _ = cave.add_wheel("bo", c5, Life { culture: none, made_on: cave.today })
+    }
+    5 => {
+      ann = cave.maker("ann")
+      night.pass(edit cave)
+      cave.makers.put("ann", ann)
+    }
+    else => {
+      sell(edit cave, unpromised)
+      cave.pay("ann", -1)
+      cave.pay("bo", 1)
+    }
+  }) == "a purse changes by what's due"
+}
 
 test "a board can't gain mold, except overnight from the rind on it" {
   expect is_allowed(cave => cave.set_board(c6, Molds {}))
