@@ -14,18 +14,17 @@ fn keeps_wheels(before: State, after: State) -> Bool {
 }
 
 fn keeps_owners(before: State, after: State) -> Bool {
-  every wheel, spot in before.floor.spots {
-    if after.floor.spots.get(wheel) is some(now) { now.owner == spot.owner }
-  }
+  before.floor.spots.all((wheel, was) => {
+    now = after.floor.spots.get(wheel) else return true
+    now.owner == was.owner
+  })
 }
 
 fn keeps_records(before: State, after: State) -> Bool {
   after.lives.all_changes(before.lives, (wheel, old_life, new_life) => {
     was = old_life else return true
-    now = new_life else after.finished.get(wheel)?.life else return false
-    now.culture == was.culture
-      and now.made_on == was.made_on
-      and now.days.first_items(was.days.size) == was.days
+    now = new_life else after.finished.get(wheel)?.life else return true  // See `keeps_wheels`.
+    sources.has_same_past(was, now)
   })
 }
 
@@ -42,13 +41,17 @@ fn keeps_dates(before: State, after: State) -> Bool {
   )
 }
 
-fn judges_by_record(before: State, after: State) -> Bool {
+fn judges_once(before: State, after: State) -> Bool {
   after.finished.all_changes(before.finished, (wheel, earlier, judged) => {
-    FinishedWheel { owner, life, verdict } =
-      judged else return after.finished.size() >= max_finished_wheels
-    earlier is none
-      and before.floor.spots.get(wheel)?.owner == owner
-      and verdict.faults == grading.faults(life, verdict.style)
+    owner = judged?.owner else return after.finished.size() >= max_finished_wheels
+    earlier is none and before.floor.spots.get(wheel)?.owner == owner
+  })
+}
+
+fn grades_by_record(before: State, after: State) -> Bool {
+  after.finished.all_changes(before.finished, (_, _, judged) => {
+    FinishedWheel { life, verdict, .. } = judged else return true
+    verdict.faults == grading.faults(life, verdict.style)
   })
 }
 
@@ -138,13 +141,13 @@ fn brushes_have_sources(before: State, after: State) -> Bool {
   after.makers.all_changes(before.makers, (name, old_maker, new_maker) => {
     brush = new_maker?.brush else return true
     carried = old_maker?.brush else Molds {}
-    comes_from(brush, carried) or any wheel, spot in before.floor.spots {
+    comes_from(brush, carried) or before.floor.spots.any((wheel, spot) => {
       spot.owner == name
         and before.lives.get(wheel) is some(was)
         and was.care_today.wash is none
         and after.lives.get(wheel)?.care_today.wash is not none
         and comes_from(brush, carried, was.condition().rind)
-    }
+    })
   })
 }
 
@@ -156,22 +159,12 @@ fn records_what_it_met(before: State, after: State, dusk: [Presence]) -> Bool {
     was = old_life else return now.days.is_empty() and now.care_today == Care {}
     spot = before.floor.spots.get(wheel) else return false
     if is_night(before, after) {
-      return has_one_more_day(was, now, spot.shelf, before.board(spot.shelf), dusk)
+      return sources.has_one_more_day(was, now, spot.shelf, before.board(spot.shelf), dusk)
     }
 
     brush = before.makers.get(spot.owner)?.brush else Molds {}
     now.days.size == was.days.size and is_real_wash(was.care_today.wash, now.care_today.wash, brush)
   })
-}
-
-fn has_one_more_day(was: Life, now: Life, shelf: Shelf, board: Molds, dusk: [Presence]) -> Bool {
-  day = now.days.last() else return false
-  now.days.size == was.days.size + 1
-    and now.care_today == Care {}
-    and day.care == was.care_today
-    and day.shelf == shelf
-    and day.climate == air.climate_at(shelf, dusk)
-    and day.arrivals.all(arrival => sources.is_real(arrival, shelf, board, day.care.wash, dusk))
 }
 
 fn is_real_wash(was: Molds?, now: Molds?, brush: Molds) -> Bool {

@@ -17,13 +17,17 @@ pub Shelf is Shown {
 }
 
 pub fn all_shelves() -> List<Shelf> {
-  var shelves = List<Shelf>()
-  for row in 0..row_count {
-    for bay in 1..=bay_count { shelves.push(Shelf { row, bay }) }
-  }
+  claim result.size == row_count * bay_count
+  claim every at, shelf in result { shelf.position() == at }
 
-  shelves
+  List.filled_by(row_count * bay_count, at => Shelf {
+    row: at / bay_count,
+    bay: at % bay_count + 1,
+  })
 }
+
+// Where it comes in `all_shelves`.
+pub spec fn Shelf.position(self) -> Int { @row * bay_count + @bay - 1 }
 
 pub fn row_letter(row: Row) -> Char { Char('A' + u8(row)) }
 

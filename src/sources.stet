@@ -2,7 +2,7 @@
 // code that spreads mold mustn't use it.
 import ./air { Presence }
 import ./layout { Shelf }
-import ./life { Arrival }
+import ./life { Arrival, Care, Life }
 import ./molds { Molds }
 
 // Whether there's no more of any mold than the two sources had between them.
@@ -45,4 +45,28 @@ pub fn is_real_board(board: Molds, shelf: Shelf, earlier: Molds, wheels: [Presen
   comes_from(board, earlier) or wheels.any(above => {
     above.shelf == shelf and comes_from(board, earlier, above.condition.rind)
   })
+}
+
+pub fn has_same_past(was: Life, now: Life) -> Bool {
+  now.culture == was.culture
+    and now.made_on == was.made_on
+    and now.days.first_items(was.days.size) == was.days
+}
+
+// Whether `now` has one day more than `was`, with the care, the air and the spores that the wheel
+// could have had on that shelf.
+pub fn has_one_more_day(
+  was: Life,
+  now: Life,
+  shelf: Shelf,
+  board: Molds,
+  dusk: [Presence],
+) -> Bool {
+  day = now.days.last() else return false
+  now.days.size == was.days.size + 1
+    and now.care_today == Care {}
+    and day.care == was.care_today
+    and day.shelf == shelf
+    and day.climate == air.climate_at(shelf, dusk)
+    and day.arrivals.all(arrival => is_real(arrival, shelf, board, day.care.wash, dusk))
 }

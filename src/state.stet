@@ -30,9 +30,10 @@ pub type State {
   pub readonly makers: store.Table<Name, Maker> = store.Table(max_rows: max_makers),
   notices: store.Table<(Name, Int), Notice> = store.Table(),
   pub floor: Floor = Floor.new(),
-  boards: store.Table<Shelf, Molds> = store.Table(),  // those that have changed
+  pub readonly boards: store.Table<Shelf, Molds> = store.Table(),  // those that have changed
   wheels_made: Int = 0,
-  lives: store.Table<WheelId, Life> = store.Table(),  // of the wheels that are in the cave
+  // of the wheels that are in the cave
+  pub readonly lives: store.Table<WheelId, Life> = store.Table(),
   pub readonly promises: store.Table<WheelId, Promise> = store.Table(),
   pub readonly finished: store.Table<WheelId, FinishedWheel> = store.Table(),
 }
@@ -49,19 +50,33 @@ pub State is saved_state.Stored {
   // This runs after every change, and nothing is saved if a rule is broken.
   fn rules(before: State, after: State, edit tx: saved_state.Tx) {
     tx.guard_rule("every wheel is on a shelf until it's judged", keeps_wheels(before, after))
-    tx.guard_rule("a wheel keeps its owner", keeps_owners(before, after))
-    tx.guard_rule("a wheel's past is never rewritten", keeps_records(before, after))
-    tx.guard_rule("a wheel is judged once, by its record", judges_by_record(before, after))
-    tx.guard_rule("a promise ends only at its fair", keeps_promises(before, after))
-    tx.guard_rule("no promise outlasts its fair or its wheel", has_no_stale_promise(after))
-    tx.guard_rule("a verdict awards what was earned", awards_what_was_earned(before, after))
+    tx.guard_rule("a wheel is judged once", judges_once(before, after))
+
+    // The rules that have a `proved require` are also proved, for every command and for the night.
+    owners = tx.keeps_rule("a wheel keeps its owner", keeps_owners(before, after))
+    proved require owners
+    past = tx.keeps_rule("a wheel's past is never rewritten", keeps_records(before, after))
+    proved require past
+    grades =
+      tx.keeps_rule("a grade is the one that its record gives", grades_by_record(before, after))
+    proved require grades
 
     // The wheels that lay in the cave overnight. A change that isn't a night has none.
     dusk = if is_night(before, after) { before.presences() } else { [] }
-    tx.guard_rule("a board's mold has a source", boards_have_sources(before, after, dusk))
-    tx.guard_rule("a brush's mold has a source", brushes_have_sources(before, after))
-    tx.guard_rule("a record has only what the wheel met", records_what_it_met(before, after, dusk))
+    boards = tx.keeps_rule("a board's mold has a source", boards_have_sources(before, after, dusk))
+    proved require boards
+    brushes = tx.keeps_rule("a brush's mold has a source", brushes_have_sources(before, after))
+    proved require brushes
+    records = tx.keeps_rule(
+      "a record has only what the wheel met",
+      records_what_it_met(before, after, dusk),
+    )
+    proved require records
+
     tx.guard_rule("a record keeps up with the calendar", keeps_dates(before, after))
+    tx.guard_rule("a promise ends only at its fair", keeps_promises(before, after))
+    tx.guard_rule("no promise outlasts its fair or its wheel", has_no_stale_promise(after))
+    tx.guard_rule("a verdict awards what was earned", awards_what_was_earned(before, after))
     tx.guard_rule("a purse changes by what's due", purses_add_up(before, after))
   }
 }
@@ -138,10 +153,59 @@ pub fn State.life(self, wheel: WheelId) -> Life {
 
 pub fn State.set_life(edit self, wheel: WheelId, life: Life) { @lives.put(wheel, life) }
 
+// A wheel's record, whether it's in the cave or has been judged.
+pub spec fn State.record(self, wheel: WheelId) -> Life? {
+  @lives.row(wheel) else @finished.row(wheel)?.life
+}
+
+// Oldest first.
 pub fn State.presences(self) -> List<Presence> {
-  @floor.wheels().map(wheel => {
-    Presence { wheel, shelf: @floor.spots[wheel].shelf, condition: @life(wheel).condition() }
+  // Each wheel in the cave is listed once, on its own shelf, in the condition that its record
+  // gives.
+  claim every presence in result {
+    @floor.spots.get(presence.wheel)?.shelf == presence.shelf
+      and @lives.row(presence.wheel) is some(life)
+      and presence.condition == life.condition()
+  }
+
+  claim every wheel: WheelId {
+    @lives.row(wheel) is none or any presence in result { presence.wheel == wheel }
+  }
+
+  claim every i in 0..result.size {
+    every j in 0..i { result[i].wheel != result[j].wheel }
+  }
+
+  @lives.all().to_list().map(((wheel, life)) => {
+    Presence { wheel, shelf: @floor.spots[wheel].shelf, condition: life.condition() }
   })
+}
+
+pub spec fn State.has_same_brushes(self, before: State) -> Bool {
+  every name: Name { @makers.row(name)?.brush == before.makers.row(name)?.brush }
+}
+
+// Whether all that has happened to wheels, boards and brushes since `before` is that some wheels
+// were graded by their records and left the cave.
+pub spec fn State.has_only_judged(self, before: State) -> Bool {
+  @today == before.today
+    and identical(@boards, before.boards)
+    and @has_same_brushes(before)
+    and every wheel: WheelId {
+      @floor.spots.get(wheel) is none or @floor.spots.get(wheel) == before.floor.spots.get(wheel)
+    }
+    and every wheel: WheelId {
+      @lives.row(wheel) is none or identical(@lives.row(wheel), before.lives.row(wheel))
+    }
+    and every wheel: WheelId {
+      @record(wheel) is none or identical(@record(wheel), before.record(wheel))
+    }
+    and every wheel: WheelId {
+      if @finished.row(wheel) is some(judged) {
+        identical(before.finished.row(wheel), some(judged))
+          or judged.verdict.faults == grading.faults(judged.life, judged.verdict.style)
+      }
+    }
 }
 
 // Takes a wheel out of the cave, files its verdict and pays its owner.

@@ -62,7 +62,7 @@ test "a promise can't be dodged" {
 }
 
 test "a verdict isn't forgotten while the archive has room" {
-  expect broken_by(cave => cave.finished.remove(sold)) == "a wheel is judged once, by its record"
+  expect broken_by(cave => cave.finished.remove(sold)) == "a wheel is judged once"
 }
 
 test "a wheel can't change hands" {
