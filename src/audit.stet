@@ -49,9 +49,9 @@ fn judges_once(before: State, after: State) -> Bool {
 }
 
 fn grades_by_record(before: State, after: State) -> Bool {
-  after.finished.all_changes(before.finished, (_, _, judged) => {
+  after.finished.all_changes(before.finished, (wheel, _, judged) => {
     FinishedWheel { life, verdict, .. } = judged else return true
-    verdict.faults == grading.faults(life, verdict.style)
+    verdict.follows_from(life, before.promises.get(wheel))
   })
 }
 

@@ -4,7 +4,7 @@ import ./fairs
 import ./floor { WheelId }
 import ./grading
 import ./layout { Shelf }
-import ./life { Life }
+import ./life { Care, Life }
 import ./makers { Name }
 import ./molds { Mold, Molds }
 import ./protocol { Command }
@@ -17,6 +17,29 @@ import ./verdicts
 import ./wording
 
 pub fn run(edit state: State, maker: Name, command: Command) -> Text {
+  spec before = old state
+
+  // A record gets just the care that the command names, and a new one just its starter and its
+  // date.
+  claim if succeeds {
+    every wheel: WheelId {
+      match before.lives.row(wheel) {
+        some(was) => state.record(wheel) is some(now)
+          and now == Life { ..was, care_today: now.care_today }
+          and is_care_given(
+            was.care_today,
+            now.care_today,
+            wheel,
+            command,
+            before.makers.row(maker)?.brush,
+          )
+        none => if state.lives.row(wheel) is some(life) {
+          command is :make(culture, _) and life == Life { culture, made_on: before.today }
+        }
+      }
+    }
+  }
+
   match command {
     :make(culture, shelf) => make(edit state, maker, culture, shelf)
     :turn(wheel) => turn(edit state, maker, wheel)
@@ -58,6 +81,23 @@ pub fn run(edit state: State, maker: Name, command: Command) -> Text {
       "#{wheel} is {wording.promise(promise)}. It will be collected that morning."
     }
     :sell(wheel) => sell(edit state, maker, wheel)
+  }
+}
+
+// Of the member who gives the care, only their brush counts.
+spec fn is_care_given(
+  was: Care,
+  now: Care,
+  wheel: WheelId,
+  command: Command,
+  brush: Molds?,
+) -> Bool {
+  match command {
+    :turn(named) if named == wheel => now == Care { ..was, is_turned: true }
+    :sample(named, _) if named == wheel => now == Care { ..was, is_sampled: true }
+    :wash(named) if named == wheel => brush is some(carried)
+      and now == Care { ..was, wash: carried.share(25) }
+    else => now == was
   }
 }
 

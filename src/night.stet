@@ -31,6 +31,8 @@ pub fn pass(edit state: State) {
     state.board(shelf) == aged_board(shelf, before.board(shelf), before.presences())
   }
 
+  claim state.has_only_true_grades(before)
+
   // It moves no wheel, though it may take one out of the cave.
   claim every wheel, spot in state.floor.spots { before.floor.spots.get(wheel) == spot }
   claim state.today == before.today + 1
@@ -42,6 +44,35 @@ pub fn pass(edit state: State) {
   state.begin_next_day()
   hold_any_fair(edit state)
   sell_old_wheels(edit state)
+}
+
+// Nothing calls this. It proves that two caves with the same wheels on the same shelves and boards
+// come out of a night with the same records and boards, whoever owns the wheels, and whatever else
+// differs.
+pub fn owners_make_no_difference(edit cave: State, edit other: State) -> ProofOnly<Bool> {
+  proved require identical(cave.lives, other.lives) and identical(cave.boards, other.boards)
+  proved require every wheel: WheelId {
+    cave.floor.spots.get(wheel)?.shelf == other.floor.spots.get(wheel)?.shelf
+  }
+
+  claim result
+
+  // The wheels meet the same neighbors in both caves.
+  (dusk, other_dusk) = (cave.presences(), other.presences())
+  prove identical(dusk, other_dusk)
+
+  spec lives = cave.lives
+  pass(edit cave)
+  pass(edit other)
+  proof_only(
+    every shelf: Shelf { cave.board(shelf) == other.board(shelf) } and every wheel: WheelId {
+      if lives.row(wheel) is not none
+          and cave.record(wheel) is some(life)
+          and other.record(wheel) is some(other_life) {
+        life == other_life
+      }
+    }
+  )
 }
 
 // A record with one more night in it.
@@ -149,7 +180,7 @@ fn sell_old_wheels(edit state: State) {
 
 fn send_out(edit state: State, wheel: WheelId, verdict: Verdict) {
   proved require if state.lives.row(wheel) is some(life) {
-    verdict.faults == grading.faults(life, verdict.style)
+    verdict.follows_from(life, state.promises.row(wheel))
   }
 
   claim state.has_only_judged(old state)

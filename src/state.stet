@@ -7,7 +7,6 @@ import server/store
 import ./air { Presence }
 import ./fairs { Promise }
 import ./floor { Floor, WheelId }
-import ./grading
 import ./layout { Percent, Shelf }
 import ./life { Care, Life }
 import ./makers { Maker, Name, Notice }
@@ -191,21 +190,28 @@ pub spec fn State.has_only_judged(self, before: State) -> Bool {
   @today == before.today
     and identical(@boards, before.boards)
     and @has_same_brushes(before)
+    and every wheel, spot in @floor.spots { before.floor.spots.get(wheel) == spot }
     and every wheel: WheelId {
-      @floor.spots.get(wheel) is none or @floor.spots.get(wheel) == before.floor.spots.get(wheel)
-    }
-    and every wheel: WheelId {
-      @lives.row(wheel) is none or identical(@lives.row(wheel), before.lives.row(wheel))
+      if @lives.row(wheel) is not none {
+        before.lives.row(wheel) is not none and @promises.row(wheel) == before.promises.row(wheel)
+      }
     }
     and every wheel: WheelId {
       @record(wheel) is none or identical(@record(wheel), before.record(wheel))
     }
-    and every wheel: WheelId {
-      if @finished.row(wheel) is some(judged) {
-        identical(before.finished.row(wheel), some(judged))
-          or judged.verdict.faults == grading.faults(judged.life, judged.verdict.style)
-      }
+    and @has_only_true_grades(before)
+}
+
+// Whether each verdict that's new since `before` is for a wheel that was in the cave, and follows
+// from its record.
+pub spec fn State.has_only_true_grades(self, before: State) -> Bool {
+  every wheel: WheelId {
+    if @finished.row(wheel) is some(judged)
+        and not identical(before.finished.row(wheel), some(judged)) {
+      before.lives.row(wheel) is not none
+        and judged.verdict.follows_from(judged.life, before.promises.row(wheel))
     }
+  }
 }
 
 // Takes a wheel out of the cave, files its verdict and pays its owner.
@@ -231,5 +237,7 @@ pub fn State.add_promise(edit self, wheel: WheelId, promise: Promise) {
 }
 
 pub fn State.entries_for(self, fair_day: Int) -> List<(WheelId, Promise)> {
+  claim every (wheel, promise) in result { @promises.row(wheel) == promise }
+
   @promises.all().to_list().filter(((_, promise)) => promise.fair_day == fair_day)
 }

@@ -1,4 +1,5 @@
 // These tests break each of the store's rules on purpose, which the commands never do.
+import ./grading
 import ./life { Arrival }
 import ./night
 import ./play { broken_rule, new_cave, pass_nights, play }
@@ -88,10 +89,24 @@ test "a promise can't stay open once its fair has come, or its wheel has gone" {
   }) == stale
 }
 
-test "the market pays its price, and no prizes" {
+test "a wheel can't be judged as another style, or at a fair that it wasn't promised to" {
+  expect broken_by(cave => {
+    life = cave.life(unpromised)
+    verdict = verdicts.at_market(life)
+    _ = cave.finish(
+      unpromised,
+      each(
+        Verdict { ..verdict, style: :alpine, faults: grading.faults(life, :alpine) },
+        Verdict { ..verdict, outlet: :fair(3, false) },
+      ),
+    )
+  }) == "a grade is the one that its record gives"
+}
+
+test "the market pays its price" {
   expect broken_by(cave => {
     var verdict = verdicts.at_market(cave.life(unpromised))
-    if each(false, true) { verdict.coins += each(-1, 1) } else { verdict.outlet = :fair(3, false) }
+    verdict.coins += each(-1, 1)
     _ = cave.finish(unpromised, verdict)
   }) == "a verdict awards what was earned"
 }

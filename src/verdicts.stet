@@ -15,6 +15,17 @@ pub data Verdict { style: Style, faults: Faults, outlet: Outlet, coins: Int }
 
 pub data FinishedWheel { owner: Name, life: Life, verdict: Verdict }
 
+// Whether it has the record's own grade, as the style that was promised to the fair or that the
+// record suits best. No owner comes into that.
+pub fn Verdict.follows_from(self, life: Life, promise: Promise?) -> Bool {
+  has_its_style = match @outlet {
+    :market => @style == grading.best_style(life)
+    :fair(_, _) => promise?.style == @style
+  }
+
+  has_its_style and @faults == grading.faults(life, @style)
+}
+
 pub fn at_market(life: Life) -> Verdict {
   style = grading.best_style(life)
   faults = grading.faults(life, style)
