@@ -1,7 +1,7 @@
 // The commands that change the cave. Each edits a draft of the State, which is discarded if the
 // command is refused, and returns its reply.
 import ./fairs
-import ./floor { WheelId }
+import ./floor { Floor, Spot, WheelId }
 import ./grading
 import ./layout { Shelf }
 import ./life { Care, Life }
@@ -37,6 +37,36 @@ pub fn run(edit state: State, maker: Name, command: Command) -> Text {
           command is :make(culture, _) and life == Life { culture, made_on: before.today }
         }
       }
+    }
+  }
+
+  // Nothing of another member's is touched, except that accepting their offer moves their wheel.
+  claim if succeeds {
+    every wheel, spot in before.floor.spots {
+      if spot.owner != maker {
+        state.lives.row(wheel) == before.lives.row(wheel)
+          and state.promises.row(wheel) == before.promises.row(wheel)
+          and state.board(spot.shelf) == before.board(spot.shelf)
+          and state.floor.spots.get(wheel) is some(now)
+          and (now == spot or is_agreed_swap(before.floor, maker, command, wheel, now))
+      }
+    }
+  }
+
+  claim if succeeds {
+    every other: Name {
+      other == maker
+        or (state.makers.row(other)?.coins == before.makers.row(other)?.coins
+          and state.makers.row(other)?.brush == before.makers.row(other)?.brush)
+    }
+  }
+
+  // An offer is only ever made by the owner of the wheel that's offered, for the two that they
+  // named.
+  claim if succeeds {
+    every offer in state.floor.offers {
+      before.floor.offers.has(offer)
+        or (offer.from.spot.owner == maker and command == :swap(offer.from.wheel, offer.to.wheel))
     }
   }
 
@@ -98,6 +128,22 @@ spec fn is_care_given(
     :wash(named) if named == wheel => brush is some(carried)
       and now == Care { ..was, wash: carried.share(25) }
     else => now == was
+  }
+}
+
+// Whether this command accepts an offer to put `wheel` at `now`.
+spec fn is_agreed_swap(
+  floor: Floor,
+  maker: Name,
+  command: Command,
+  wheel: WheelId,
+  now: Spot,
+) -> Bool {
+  any offer in floor.offers {
+    command == :accept(offer.id)
+      and offer.to.spot.owner == maker
+      and offer.from.wheel == wheel
+      and now == Spot { ..offer.from.spot, shelf: offer.to.spot.shelf }
   }
 }
 

@@ -65,6 +65,17 @@ pub fn is_best_in_show(score: Percent, top_score: Percent) -> Bool {
 
 // A wheel without a ribbon has broken its promise, and earns nothing.
 pub fn prize(given: Promise, score: Percent, top_score: Percent) -> Int {
+  claim if score < 50 { result == 0 }
+
+  // 1.5 times the market price or double, a coin for each day's notice, and 30 for the top score.
+  claim if score >= 50 {
+    result
+      == given.style.value * score * (if featured(given.fair_day) == given.style { 4 } else { 3 })
+          / 200
+        + (given.fair_day - given.given_on)
+        + if score >= top_score { 30 } else { 0 }
+  }
+
   if ribbon(score) is none { return 0 }
   percent = if featured(given.fair_day) == given.style { 200 } else { 150 }
   for_the_wheel = given.style.value * score * percent / 10_000

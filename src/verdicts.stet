@@ -27,6 +27,12 @@ pub fn Verdict.follows_from(self, life: Life, promise: Promise?) -> Bool {
 }
 
 pub fn at_market(life: Life) -> Verdict {
+  // It pays the style's value times the score, and no other style would pay more.
+  claim result.coins == result.style.value * result.faults.score() / 100
+  claim every style: Style {
+    style.value * grading.score(life, style) / 100 <= result.coins
+  }
+
   style = grading.best_style(life)
   faults = grading.faults(life, style)
   Verdict { style, faults, outlet: :market, coins: grading.market_price(life, style) }
