@@ -1,7 +1,7 @@
 // Finds the periods of a wheel's life that shaped it.
 import ./grading
 import ./layout { Shelf }
-import ./life { Condition, Day, Life, Source }
+import ./life { Care, Condition, Day, Life, Source }
 import ./molds { Cover, Mold }
 import ./styles { Style }
 
@@ -26,24 +26,93 @@ const max_of_a_kind = 4         // The judges mention only the longest stays, an
 const least_noticed_cover = 12  // the least stray mold that costs a point
 const spurt_nights = 5
 
+spec fn Span.is_within(self, count: Int) -> Bool { 0 <= @first <= @last < count }
+
+spec fn brings(day: Day, mold: Mold, source: Source) -> Bool {
+  any arrival in day.arrivals { arrival.source == source and arrival.spores.of(mold) > 0 }
+}
+
+spec fn care_on(life: Life, at: Int) -> Care { life.days.get(at)?.care else life.care_today }
+
+// Whether the span runs from the first of the days that pass the test to the last, and there are
+// `times` of those.
+spec fn Span.covers(self, times: Int, count: Int, test: fn(Int) -> Bool) -> Bool {
+  @is_within(count)
+    and test(@first)
+    and test(@last)
+    and times == range_list(0, count).count(at => test(at))
+    and every at in 0..count {
+      if test(at) { @first <= at <= @last }
+    }
+}
+
+// Whether the record bears a period out. `mornings` has the wheel's condition on each of its days.
+spec fn happened(period: Period, life: Life, mornings: [Condition], style: Style) -> Bool {
+  Span { first, last } = period.span
+  if period.influence is :washed(_) | :bored(_) { return was_handled(period, life) }
+  if not period.span.is_within(life.days.size) or mornings.size != life.days.size + 1 {
+    return false
+  }
+
+  (before, after) = (mornings[first], mornings[last + 1])
+  match period.influence {
+    :stayed(shelf, lost, gained) => lost == before.moisture - after.moisture
+      and gained == after.ripeness - before.ripeness
+      and every at in first..last + 1 { life.days[at].shelf == shelf }
+    :caught(mold, source) =>
+      brings(life.days[first], mold, source) and brings(life.days[last], mold, source)
+    :spread(mold, from, to) => before.rind.of(mold) == from < to == after.rind.of(mold)
+    :sagged(points) => points == after.sag - before.sag
+      and every at in first..last + 1 { mornings[at + 1].sag > mornings[at].sag }
+    :cracked(times) => times == last - first + 1
+      and every at in first..last + 1 { mornings[at + 1].cracks > mornings[at].cracks }
+    :overripened => every at in first..last + 1 { mornings[at + 1].ripeness > style.ripeness }
+    :washed(_) | :bored(_) => false
+  }
+}
+
+spec fn was_handled(period: Period, life: Life) -> Bool {
+  match period.influence {
+    :washed(times) =>
+      period.span.covers(times, life.days.size, at => care_on(life, at).wash is not none)
+    :bored(times) =>
+      period.span.covers(times, life.days.size + 1, at => care_on(life, at).is_sampled)
+    else => false
+  }
+}
+
 // In the order that they began.
 pub fn of(life: Life, style: Style) -> List<Period> {
+  claim every period in result { happened(period, life, life.mornings(), style) }
+
   mornings = life.mornings()
   var periods = stays(life.days, mornings)
   for mold in Mold.all {
+    invariant every period in periods { happened(period, life, mornings, style) }
+
     if mornings[life.days.size].rind.of(mold) < least_noticed_cover { continue }
     if life.culture != mold { periods.push(origin(life.days, mornings, mold)) }
     if spurt(mornings, mold) is some(period) { periods.push(period) }
   }
 
-  periods += handling(life) + damage(mornings, style)
+  periods += handling(life) + damage(life, mornings, style)
   periods.sorted_by(period => period.span.first)
 }
 
 // Splits `0..count` into runs with the same key.
 fn runs<K: Equal + Owned>(count: Int, key: fn(Int) -> K) -> List<Span> {
+  claim every span in result {
+    span.is_within(count) and every at in span.first..span.last + 1 { key(at) == key(span.first) }
+  }
+
   var spans = List<Span>(), first = 0
   for last in 0..count {
+    invariant 0 <= first <= last
+    invariant every at in first..min(last + 1, count) { key(at) == key(first) }
+    invariant every span in spans {
+      span.is_within(count) and every at in span.first..span.last + 1 { key(at) == key(span.first) }
+    }
+
     if last + 1 < count and key(last + 1) == key(last) { continue }
     spans.push(Span { first, last })
     first = last + 1
@@ -53,19 +122,36 @@ fn runs<K: Equal + Owned>(count: Int, key: fn(Int) -> K) -> List<Span> {
 }
 
 fn longest(spans: [Span]) -> List<Span> {
+  claim every span in result { spans.has(span) }
+
   copy spans.sorted_by(span => -span.size()).first_items(max_of_a_kind)
 }
 
 fn longest_runs_where(count: Int, test: fn(Int) -> Bool) -> List<Span> {
+  claim every span in result {
+    span.is_within(count) and every at in span.first..span.last + 1 { test(at) }
+  }
+
   longest(runs(count, test).filter(span => test(span.first)))
 }
 
-fn positions_where(count: Int, test: fn(Int) -> Bool) -> List<Int> {
-  List.filled_by(count, at => at).filter(at => test(at))
-}
+// The span from the first position that passes the test to the last, and how many pass.
+fn span_where(count: Int, test: fn(Int) -> Bool) -> (Span, Int)? {
+  claim if result is some((span, times)) { span.covers(times, count, test) }
 
-fn span_of(positions: [Int]) -> Span? {
-  Span { first: try positions.first(), last: try positions.last() }
+  var found: (Span, Int)? = none
+  for at in 0..count {
+    invariant match found {
+      some((span, times)) => span.covers(times, at, test)
+      none => range_list(0, at).count(i => test(i)) == 0 and every i in 0..at { not test(i) }
+    }
+
+    if not test(at) { continue }
+    (span, times) = found else (Span { first: at, last: at }, 0)
+    found = (Span { ..span, last: at }, times + 1)
+  }
+
+  found
 }
 
 fn stays(days: [Day], mornings: [Condition]) -> List<Period> {
@@ -79,6 +165,12 @@ fn stays(days: [Day], mornings: [Condition]) -> List<Period> {
 // The source that brought the most of a mold before it showed. Later spores hardly count, since by
 // then the wheel's own board is giving them back.
 fn origin(days: [Day], mornings: [Condition], mold: Mold) -> Period {
+  claim result.span.is_within(days.size)
+    and result.influence is :caught(caught, source)
+    and caught == mold
+    and brings(days[result.span.first], mold, source)
+    and brings(days[result.span.last], mold, source)
+
   shows = mornings.find_where(morning => morning.rind.of(mold) >= molds.visible_cover)
   early = days[..shows else days.size]
   var brought = Map<Source, Int>()
@@ -89,14 +181,12 @@ fn origin(days: [Day], mornings: [Condition], mold: Mold) -> Period {
   }
 
   source = brought.keys().max_by(each => brought[each]) else panic("mold comes from a source")
-  nights = positions_where(early.size, at => {
+  nights = span_where(early.size, at => {
     early[at].arrivals.any(arrival => arrival.source == source and arrival.spores.of(mold) > 0)
   })
 
-  Period {
-    span: span_of(nights) else panic("that source brought some"),
-    influence: :caught(mold, source),
-  }
+  (span, _) = nights else panic("that source brought some")
+  Period { span, influence: :caught(mold, source) }
 }
 
 // The few nights in which a mold gained most, if it gained enough to notice.
@@ -112,21 +202,27 @@ fn spurt(mornings: [Condition], mold: Mold) -> Period? {
 
 // A bore counts even on the wheel's last day, but a wash needs a night to work.
 fn handling(life: Life) -> List<Period> {
-  cares = life.days.map(day => day.care) + [life.care_today]
-  washes = positions_where(life.days.size, at => cares[at].wash is not none)
-  bores = positions_where(cares.size, at => cares[at].is_sampled)
+  claim every period in result { was_handled(period, life) }
 
+  cares = life.days.map(day => day.care) + [life.care_today]
   var periods = List<Period>()
-  if span_of(washes) is some(span) {
-    periods.push(Period { span, influence: :washed(washes.size) })
+  if span_where(life.days.size, at => cares[at].wash is not none) is some((span, times)) {
+    periods.push(Period { span, influence: :washed(times) })
   }
 
-  if span_of(bores) is some(span) { periods.push(Period { span, influence: :bored(bores.size) }) }
+  if span_where(cares.size, at => cares[at].is_sampled) is some((span, times)) {
+    periods.push(Period { span, influence: :bored(times) })
+  }
+
   periods
 }
 
-fn damage(mornings: [Condition], style: Style) -> List<Period> {
-  nights = mornings.size - 1
+fn damage(life: Life, mornings: [Condition], style: Style) -> List<Period> {
+  require mornings.size == life.days.size + 1
+
+  claim every period in result { happened(period, life, mornings, style) }
+
+  nights = life.days.size
   var periods = List<Period>()
   for span in longest_runs_where(nights, at => mornings[at + 1].sag > mornings[at].sag) {
     points = mornings[span.last + 1].sag - mornings[span.first].sag
