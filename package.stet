@@ -5,3 +5,5 @@ limits src/main.stet
   may listen on $--listen
   may read $BACKUP_SENT
   may edit $--data, data
+  only src/door may use src/makers.Maker.hash_for_sign_in
+  nobody may use saved_state.Tx.skip_proof

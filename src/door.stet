@@ -35,5 +35,5 @@ pub fn log_in(socket: net.Conn, typed_name: Str, password: Str) -> Name {
 // Returns the name, the password's hash and the role, which is the same for everyone.
 fn find_member(name: Name) -> (Text, Text, Int)? {
   maker = try database.state().makers.get(name)
-  (name, maker.password_hash, 0)
+  (name, maker.hash_for_sign_in(), 0)
 }

@@ -163,8 +163,38 @@ test "the same care gives the same grades, whoever gives it" (steps: List<(Third
     == other.finished.all().values().map(wheel => (wheel.life, wheel.verdict))
 }
 
+fn answer(edit cave: State, maker: Name, line: Str) -> Text {
+  say(edit cave, maker, line) catch refusal { refusal.explanation() }
+}
+
+const queries = [
+  "status", "map", "look 1", "look a9", "diary 1", "offers", "fairs", "news", "standings",
+]
+
+test "no reply or refusal depends on a password's hash" (steps: List<(Third, Step)>) {
+  var cave = new_cave(), other = State.new(), offers_made = 0
+  for at, name in names { other.add_maker(name, "{9 - at} is {name}'s secret") }
+  for (who, step) in opening + steps {
+    if step is :sleep(more) {
+      pass_nights(edit cave, more + 1)
+      pass_nights(edit other, more + 1)
+    }
+
+    line = line_for(cave, step, offers_made)
+    reply = answer(edit cave, names[who], line)
+    expect reply == answer(edit other, names[who], line)
+    if reply.starts_with("Offer") { offers_made += 1 }
+  }
+
+  for name in names {
+    for query in queries {
+      expect answer(edit cave, name, query) == answer(edit other, name, query)
+    }
+  }
+}
+
 test "any line is answered or refused" (line: Text) {
   var cave = new_cave()
-  reply = say(edit cave, "ann", line) catch refusal { refusal.explanation() }
+  reply = answer(edit cave, "ann", line)
   expect not reply.trim_end().contains("\n\n")
 }

@@ -70,6 +70,36 @@ test "a member gets back in with the right password only" {
   })
 }
 
+test "a password is never logged or sent back" {
+  with_server(() => {
+    since = checkpoint()
+    replies = [
+      knock("a", "join ann curds-and-whey"),
+      send("a", "login ann curds-and-whey"),
+      knock("b", "join ann curds-and-whey"),
+      send("b", "join curds-and-whey"),
+      send("b", "login ann curds-and-whey"),
+      knock("c", "login bo curds-and-whey"),
+      knock("d", "curds-and-whey"),
+    ]
+    expect not replies.any(reply => reply.contains("curds"))
+    expect since.places_reached("curds-and-whey").is_empty()
+  })
+}
+
+test "a connection acts as the member who signed in on it" {
+  with_server(() => {
+    join(["ann", "bo"])
+    _ = send("ann", "make white a1")
+    _ = knock("again", "login bo curds-and-whey")
+    for connection in ["bo", "again"] {
+      expect send(connection, "move 1 c6") == "No: that wheel isn't yours."
+    }
+
+    expect send("ann", "move 1 c6") == "You carry #1 to C6."
+  })
+}
+
 test "when two people join under one name at once, only one gets it" {
   with_server(() => {
     replies = simulate(only: [], () => {

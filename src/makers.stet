@@ -1,4 +1,5 @@
 // The members of the cooperative.
+import server/store
 import ./molds { Molds }
 
 // A name has only lower-case letters, so it can't pass for another or disturb a terminal.
@@ -9,12 +10,19 @@ pub const milk_price = 10
 pub const nightly_rent = 1
 pub const max_shelves = 4
 
-pub data Maker {
-  password_hash: Text,
-  coins: Int = starting_coins,
-  brush: Molds = Molds {},
-  notices_sent: Int = 0,
+pub type Maker {
+  password_hash: Text,  // This is private, so that no reply can show it.
+  pub coins: Int = starting_coins,
+  pub brush: Molds = Molds {},
+  pub notices_sent: Int = 0,
 }
+
+pub Maker is Equal, store.Row
+
+pub fn Maker.new(password_hash: Str) -> Maker { Maker { password_hash } }
+
+// package.stet lets only the sign-in code call this.
+pub fn Maker.hash_for_sign_in(self) -> Text { @password_hash }
 
 pub data Notice { day: Int, text: Text }
 

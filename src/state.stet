@@ -93,7 +93,7 @@ pub fn State.begin_next_day(edit self) { @today += 1 }
 pub fn State.add_maker(edit self, name: Name, password_hash: Str) {
   if @makers.has(name) { fail Refusal.name_taken }
   if @makers.size() >= max_makers { fail Refusal.too_many_makers }
-  @makers.insert(name, Maker { password_hash })
+  @makers.insert(name, Maker.new(password_hash))
 }
 
 pub fn State.maker(self, name: Name) -> Maker {
@@ -108,7 +108,9 @@ pub fn State.pay(edit self, name: Name, coins: Int) {
 }
 
 pub fn State.set_brush(edit self, name: Name, brush: Molds) {
-  @makers.put(name, Maker { ..@maker(name), brush })
+  var maker = @maker(name)
+  maker.brush = brush
+  @makers.put(name, maker)
 }
 
 // ## Notices
