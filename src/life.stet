@@ -82,12 +82,7 @@ pub fn Life.mornings(self) -> List<Condition> {
   claim every at, day in @days { result[at + 1] == result[at].after(day) }
 
   var mornings: List<Condition> = [fresh_wheel(@culture)]
-  for at, day in @days {
-    invariant mornings.size == at + 1 and mornings[0] == fresh_wheel(@culture)
-    invariant every i in 0..at { mornings[i + 1] == mornings[i].after(@days[i]) }
-
-    mornings.push(mornings[at].after(day))
-  }
+  for at, day in @days { mornings.push(mornings[at].after(day)) }
 
   mornings
 }

@@ -124,9 +124,6 @@ fn age_wheels(edit state: State, dusk: [Presence]) {
         or any i in 0..at { dusk[i].wheel == wheel }
     }
 
-    invariant state.has_same_brushes(before)
-    invariant identical(state.boards, before.boards)
-
     Presence { wheel, shelf, .. } = presence
     state.set_life(wheel, aged(state.life(wheel), shelf, state.board(shelf), dusk))
     state.pay(state.floor.spots[wheel].owner, -makers.nightly_rent)
@@ -169,8 +166,6 @@ fn sell_old_wheels(edit state: State) {
   claim state.has_only_judged(old state)
 
   for wheel in state.floor.wheels() {
-    invariant state.has_only_judged(old state)
-
     life = state.life(wheel)
     if life.days.size >= verdicts.oldest_age {
       send_out(edit state, wheel, verdicts.at_market(life))

@@ -109,9 +109,6 @@ fn runs<K: Equal + Owned>(count: Int, key: fn(Int) -> K) -> List<Span> {
   for last in 0..count {
     invariant 0 <= first <= last
     invariant every at in first..min(last + 1, count) { key(at) == key(first) }
-    invariant every span in spans {
-      span.is_within(count) and every at in span.first..span.last + 1 { key(at) == key(span.first) }
-    }
 
     if last + 1 < count and key(last + 1) == key(last) { continue }
     spans.push(Span { first, last })
