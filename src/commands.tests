@@ -29,6 +29,11 @@ test "a member rents four shelves at most, or one while in debt" {
   cave.pay("bo", -500)
   play(edit cave, "bo", ["make red b1"])
   expect say(edit cave, "bo", "make red b2") fails :no_more_shelves
+
+  // An empty purse isn't a debt.
+  cave.pay("cy", -90)
+  play(edit cave, "cy", ["make red c1", "make red c2"])
+  expect say(edit cave, "cy", "make red c3") fails :no_more_shelves
 }
 
 test "washing feeds a red smear and holds back a white bloom" {

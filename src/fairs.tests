@@ -65,3 +65,12 @@ test "a wheel that's promised for its last day goes to the fair, and not to mark
   pass_nights(edit cave, 60)
   expect cave.finished.get(WheelId(1))?.verdict.outlet is some(:fair(63, _))
 }
+
+test ribbon {
+  49 => none
+  50 => :bronze
+  74 => :bronze
+  75 => :silver
+  89 => :silver
+  90 => :gold
+}

@@ -25,6 +25,12 @@ test "a young wheel dries and cracks in the draft, and ripens faster at the back
   expect front.cracks > 0 and back.cracks == 0
 }
 
+test "only air under 80% cracks a wheel, and a crack helps blue to grow" {
+  cracked = aged(:blue, 6, Climate { temperature: 9, humidity: 79 }).condition()
+  whole = aged(:blue, 6, Climate { temperature: 9, humidity: 80 }).condition()
+  expect cracked.cracks == 6 and whole.cracks == 0 and cracked.rind.blue > whole.rind.blue
+}
+
 test "a wheel sags unless it's turned every third day" {
   expect aged(none, 12, mild, turns: 3).condition().sag == 0
   expect aged(none, 12, mild, turns: 4).condition().sag > 0

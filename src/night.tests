@@ -21,3 +21,12 @@ test "a wheel dampens the shelves next to it, and no others" {
   pass_nights(edit cave, 1)
   expect [1, 2, 3].map(n => cave.life(WheelId(n)).days[0].climate.humidity) == [88, 88, 86]
 }
+
+test "the draft carries off half of a neighbor's moisture" {
+  var cave = new_cave()
+  play(edit cave, "ann", ["make plain c3", "make plain c4"])
+  pass_nights(edit cave, 1)
+
+  // The bare air is at 79% and 83%, and a fresh wheel gives off 3.
+  expect [1, 2].map(n => cave.life(WheelId(n)).days[0].climate.humidity) == [81, 86]
+}

@@ -18,6 +18,16 @@ test "mold drifts to the next shelf, most of all downwind, and not across a diag
   expect rind(apart, 2) == Molds {} and rind(apart, 3) == Molds {}
 }
 
+test "air carries most mold toward the back, and least toward the door" {
+  var cave = new_cave()
+  play(edit cave, "ann", ["make white c6"])
+  pass_nights(edit cave, 10)
+  play(edit cave, "bo", ["make plain c5", "make plain b6", "make plain d6", "make plain c7"])
+  pass_nights(edit cave, 1)
+  expect 0 < rind(cave, 2).white < rind(cave, 3).white < rind(cave, 5).white
+  expect rind(cave, 3) == rind(cave, 4)
+}
+
 test "a board passes mold to its next wheel, until the mold fades" {
   nights_empty = each(0, 40)
   var cave = new_cave()
