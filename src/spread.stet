@@ -36,6 +36,10 @@ pub fn arrivals_at(shelf: Shelf, board: Molds, wheels: [Presence]) -> List<Arriv
 
 // The boards in the damp corners were grey with wild mold before any member came.
 pub fn original_board(shelf: Shelf) -> Molds {
+  // Every other board began clean.
+  claim result == Molds { grey: result.grey }
+  claim (result.grey > 0) == ((shelf.row == 0 or shelf.row == 5) and shelf.bay >= 11)
+
   if shelf.is_in_a_damp_corner() { Molds { grey: 600 } } else { Molds {} }
 }
 

@@ -241,4 +241,11 @@ test "the oldest verdict makes way once the archive is full" {
 
   expect cave.finished.size() == max_finished_wheels
   expect not cave.finished.has(WheelId(1)) and cave.finished.has(WheelId(2))
+
+  // The rules allow that, at market and at a fair.
+  play(edit cave, "bo", ["make white c6", "make white c7", "make white c8"])
+  play(edit cave, "bo", ["promise 5002 bloomy 7", "promise 5003 bloomy 7"])
+  pass_nights(edit cave, 6)
+  play(edit cave, "bo", ["sell 5004"])
+  expect cave.finished.size() == max_finished_wheels and cave.floor.spots.is_empty()
 }
