@@ -35,19 +35,36 @@ A reply ends with an empty line, and a refusal begins with `No:`. A line that be
 
 ## What's proved
 
+- **Grades.** Every verdict that's saved has the grade that the wheel's record gives, as the style that was promised to the fair or, at market, the one that pays best. A night writes the same records whoever owns the wheels. A command records just the care that it names, and of the member who gives it, only their brush counts. No past day is ever rewritten.
+- **Mold.** A rind has no mold but its starter and those whose arrival is in its record. No command and no night can save mold without a source:
+  - Each arrival in a new day's record comes from the wheel's own board, a wheel next to it or that day's wash, which had at least that much.
+  - A wash leaves only what was on its owner's brush, and a brush gains only what's on the rind that it washes.
+  - A board gains only what's on the rind that lay on it overnight. Only the damp corners' boards begin with mold.
+- **Your own wheels.** Another member's command can't change your purse or your brush, or a wheel of yours, its promise or its board, except to move it by accepting your offer. A night moves no wheel to another shelf, and no wheel ever changes hands.
 - **Shelves.** Each wheel in the cave has one shelf, and no shelf holds two. Its owner can move it to any free shelf, and that moves no other wheel.
 - **Swaps.** A swap happens exactly when one wheel's owner accepts an open offer, which only the other's owner can have made. The two wheels trade the shelves that the offer named, and keep their owners. No other wheel moves, and the offer can't be used again.
-- **Mold.** A rind has no mold but its starter and those whose arrival is in its record. The spores worked out for a night come from the wheel's own board or a wheel next to it, which has that mold. A board or a brush gains mold only from the rind that it touches, and a brush leaves only what it carried. That each night and each wash pass these rules the right wheels, boards and brush, and record the answer, is only tested.
-- **Fairs.** A promise is valid exactly when it names a fair that's at least three days off and within the wheel's lifetime. A fair's verdict grades the wheel as the promised style, whatever the other entries scored. Other things being equal, a higher score never earns a smaller prize.
+- **The judges' periods.** Each one that they find is true of the record. A stay, a sag, a cracking or an overripening holds on every day of its period, and a spread has the cover at its two ends. A washing or a sampling runs from the first time to the last, and has the right count. A mold came from the source that's named on the period's first and last days.
+- **Fairs and prices.** A promise is valid exactly when it names a fair that's at least three days off and within the wheel's lifetime. A fair's verdict grades the wheel as the promised style, whatever the other entries scored. A prize and a market price are worked out as NOTES.md says, and other things being equal, a higher score never earns a smaller prize.
 - A wheel that hasn't spent a night in the cave scores nothing, and along each row the bare air gets damper, and no colder, toward the back.
 
-## What's checked or tested
+The proofs begin once a line has been read as a command from a member, and end before an answer is put into words. They say nothing of a call that panics, and they take the store's word for what it does with rows. They limit where mold can come from and what the judges can say, but would also hold if no mold spread and the judges said nothing.
 
-Every change is checked before it's saved, and is refused if a wheel would leave its shelf without a verdict, a past day in its record would change, it would be judged twice, its grade isn't the one that its record gives, or its promise would end anywhere but at that fair, as that style.
+## What's checked as it runs
 
-The rest is only tested:
-- **That the owner makes no difference to a grade.** The grading code is given only the record, which names no owner. Generated games are also replayed with the players changed around, and must give the same verdicts.
-- That each command acts as the member who signed in, and touches nothing of anyone else's.
-- That the judges' periods are true of the record, and that each style's recipe works.
-- The climate, the growth of molds, the marks and the money.
-- Signing in, news, players who act at once, and that a confirmed change survives a crash or a power loss.
+Every change is checked before it's saved, by the rules in src/state.stet. Those on grades, past days, owners and mold are also proved, as above. The others aren't, and refuse a change if:
+- a wheel would leave its shelf without a verdict, or be judged twice, or a verdict would be forgotten while the archive has room;
+- a record would fall behind the calendar or run ahead of it;
+- a promise would end anywhere but at that fair, as that style, or still be open once its fair has come or its wheel has gone;
+- a verdict's coins, or its best in show, aren't what the scores earn;
+- a purse would change by anything but its owner's verdicts, milk and rent.
+
+That no real command or night is refused by these is only tested. A night that was refused would be logged and tried again, and the day wouldn't end meanwhile.
+
+## What's only tested
+
+- That a line is read as the right command, and acts as the member who signed in.
+- That the judges' report puts each period into true words and dates, and that they don't pass over damage or a mold that shows.
+- The climate, that molds do spread and how they grow, the marks, the ribbons, and that each style's recipe works.
+- That no reply depends on a password's hash, and that no password is logged or sent back. The compiler also lets only the sign-in code ask for a hash.
+- Signing in, news, and players who act at once.
+- That a confirmed change survives a crash or a power loss. A swap, a sale, and a night with its rent, fair and prize each go through a simulated failure at every step of their saves.

@@ -1,5 +1,5 @@
-// What counts as a real source of mold. This is for claims and the rules on saved data, and the
-// code that spreads mold mustn't use it.
+// What counts as a real source of mold, and as a true record of a night. This is for claims and the
+// rules on saved data, and the code that spreads mold or writes records mustn't use it.
 import ./air { Presence }
 import ./layout { Shelf }
 import ./life { Arrival, Care, Life }

@@ -31,7 +31,7 @@ pub type State {
   pub floor: Floor = Floor.new(),
   pub readonly boards: store.Table<Shelf, Molds> = store.Table(),  // those that have changed
   wheels_made: Int = 0,
-  // of the wheels that are in the cave
+  // The records of the wheels that are in the cave.
   pub readonly lives: store.Table<WheelId, Life> = store.Table(),
   pub readonly promises: store.Table<WheelId, Promise> = store.Table(),
   pub readonly finished: store.Table<WheelId, FinishedWheel> = store.Table(),
