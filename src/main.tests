@@ -10,17 +10,17 @@ fn with_server(scenario: fn()) {
 }
 
 // Sends text on the named connection, which stays open, and returns all up to the end of a reply.
-fn exchange(connection: Str, text: Str) -> Text {
+fn exchange(connection: Str, text: [u8]) -> Text {
   reply = write_bytes_until(connection, text, 10s, so_far => so_far.bytes().contains("\n\n"))
   reply.bytes().utf8_lossy().trim_end()
 }
 
-fn send(connection: Str, line: Str) -> Text { exchange(connection, "{line}\n") }
+fn send(connection: Str, line: [u8]) -> Text { exchange(connection, concat([line, "\n"])) }
 
 fn listen(connection: Str) -> Text { write_bytes(connection, "", 1s).bytes().utf8_lossy() }
 
 // Opens a connection, and sends its first line once the greeting has come.
-fn knock(connection: Str, line: Str) -> Text {
+fn knock(connection: Str, line: [u8]) -> Text {
   _ = exchange(connection, "")
   send(connection, line)
 }
@@ -67,6 +67,17 @@ test "a member gets back in with the right password only" {
     }
 
     expect knock("b", "login ANN curds-and-whey").starts_with("Welcome, ann.")
+  })
+}
+
+test "a password from a client that doesn't send UTF-8 isn't matched by another word" {
+  // These are two Russian words in Windows-1251, with no letter in the same place.
+  password: List<u8> = [0xf1, 0xfb, 0xf0, 0xee, 0xe2, 0xe0, 0xf0, 0xed, 0xff]
+  guess: List<u8> = [0xe2, 0xe7, 0xeb, 0xe0, 0xec, 0xfb, 0xe2, 0xe0, 0xfe]
+  with_server(() => {
+    _ = knock("ivan", concat(["join ivan ", password]))
+    expect knock("stranger", concat(["login ivan ", guess]))
+      == "No: that name and password don't match."
   })
 }
 
