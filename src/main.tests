@@ -81,6 +81,36 @@ test "a password from a client that doesn't send UTF-8 isn't matched by another 
   })
 }
 
+// Either a character or a raw byte, so that a drawn password may be in any encoding.
+type Keystroke = typed(Char) | raw(u8)
+type Keystrokes = List<Keystroke> where it.size <= 40
+
+test "a password that's accepted lets its member in, and one with a wrong byte doesn't" (
+  keystrokes: Keystrokes,
+  pick: u8,
+) {
+  var password = copy "curds-and-whey".bytes
+  for keystroke in keystrokes {
+    match keystroke {
+      :typed(char) => password.extend("{char}")
+      :raw(byte) => password.push(byte)
+    }
+  }
+
+  password.retain(byte => not byte.is_space())  // A password is one word.
+  var guess = copy password
+  at = guess.size - 1 - Int(pick) % guess.size
+  guess[at] = if guess[at] == 0xff { 0xfe } else { 0xff }
+
+  with_server(() => {
+    has_joined = knock("ann", concat(["join ann ", password])).starts_with("Welcome")
+    expect knock("stranger", concat(["login ann ", guess]))
+      == "No: that name and password don't match."
+    expect knock("again", concat(["login ann ", password])).starts_with("Welcome") == has_joined
+    if password.utf8() is some(text) and not text.contains("\u{fffd}") { expect has_joined }
+  })
+}
+
 test "a password is never logged or sent back" {
   with_server(() => {
     since = checkpoint()
