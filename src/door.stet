@@ -9,9 +9,14 @@ import ./state { database }
 
 const joins = rate.Rate { name: "joins", n: 30, per: 1h, burst: 100 }
 
+// What a line has in place of each byte that wasn't UTF-8. A password with this in it would be
+// matched by any such byte. `log_in` still takes one, since an older cave may have saved its hash.
+const unreadable_byte = "\u{fffd}"
+
 // `source` stands for the client's address.
 pub fn join(source: u64, typed_name: Str, password: Str) -> Name {
   name = Name.of(typed_name.lower_ascii()) else fail Refusal.bad_name
+  if password.contains(unreadable_byte) { fail Refusal.unreadable_password }
   rate.enforce(joins, "{source}")
   hash = account.check_and_hash(password, account.PasswordRules {})
   _ = state.change(draft => {

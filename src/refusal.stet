@@ -6,6 +6,7 @@ pub type Refusal =
   | unknown_command  // The first word isn't a command.
   | usage(Text)      // The other words don't fit this form.
   | bad_name
+  | unreadable_password
   | name_taken
   | too_many_makers
   | wrong_password
@@ -29,6 +30,7 @@ pub fn Refusal.explanation(self) -> Text {
     :unknown_command => "that isn't a command. Try `help`."
     :usage(form) => "say it as `{form}`.{hints(form)}"
     :bad_name => "a name is 2 to 16 letters, from a to z."
+    :unreadable_password => "that password isn't in UTF-8. Keep to ASCII, or switch to UTF-8."
     :name_taken => "that name is taken."
     :too_many_makers => "the cooperative has no room for more members."
     :wrong_password => "that name and password don't match."
