@@ -111,6 +111,14 @@ test "a password that's accepted lets its member in, and one with a wrong byte d
   })
 }
 
+test "a member who joined with the longest line that's allowed can get back in" {
+  password = "q".repeat(256 - "join ann ".size)
+  with_server(() => {
+    has_joined = knock("ann", "join ann {password}").starts_with("Welcome")
+    expect knock("again", "login ann {password}").starts_with("Welcome") == has_joined
+  })
+}
+
 test "a password is never logged or sent back" {
   with_server(() => {
     since = checkpoint()
