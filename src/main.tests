@@ -119,6 +119,19 @@ test "a member who joined with the longest line that's allowed can get back in" 
   })
 }
 
+test "whatever the lengths of a name and a password, whoever joins can get back in" {
+  name = "n".repeat(each(2, 16))
+  size = each(each(16, 100), each(230..=250))
+  password = "é".repeat(size / 2) + "q".repeat(size % 2)
+  with_server(() => {
+    has_joined = knock("first", "join {name} {password}").starts_with("Welcome")
+    expect knock("again", "login {name} {password}").starts_with("Welcome") == has_joined
+
+    // This much fits on a `login` line with any name.
+    if size <= 233 { expect has_joined }
+  })
+}
+
 test "a password is never logged or sent back" {
   with_server(() => {
     since = checkpoint()
