@@ -14,7 +14,7 @@
 7. Whatever the server has confirmed is still there after a crash.
 
 ## Other rules
-- A name is 2 to 16 letters, and case is ignored in everything but passwords. A password is one word in UTF-8, of at least 8 characters, and not a very common one. It can't be changed or recovered.
+- A name is 2 to 16 letters, and case is ignored in everything but passwords. A password is one word in UTF-8, of at least 8 characters and at most 233 bytes, and not a very common one. It can't be changed or recovered.
 - Before sign-in, a wrong password, five silent minutes or any line but `join` or `login` closes the connection. A line over 256 bytes always does.
 - Dawn comes at each multiple of `--day` on the UTC clock, so the first day after a start may be short.
 - A member starts with 100 coins. Milk costs 10, and each wheel's shelf costs 1 a night. A member may keep four wheels, and may go into debt, but while in debt can make a wheel only if they have none.

@@ -9,6 +9,9 @@ import ./state { database }
 
 const joins = rate.Rate { name: "joins", n: 30, per: 1h, burst: 100 }
 
+// A password has to fit in a line's 256 bytes, after `login` and the longest name.
+const password_rules = account.PasswordRules { max_bytes: 233 }
+
 // What a line has in place of each byte that wasn't UTF-8. A password with this in it would be
 // matched by any such byte. `log_in` still takes one, since an older cave may have saved its hash.
 const unreadable_byte = "\u{fffd}"
@@ -18,7 +21,7 @@ pub fn join(source: u64, typed_name: Str, password: Str) -> Name {
   name = Name.of(typed_name.lower_ascii()) else fail Refusal.bad_name
   if password.contains(unreadable_byte) { fail Refusal.unreadable_password }
   rate.enforce(joins, "{source}")
-  hash = account.check_and_hash(password, account.PasswordRules {})
+  hash = account.check_and_hash(password, password_rules)
   _ = state.change(draft => {
     draft.add_maker(name, hash)
     ""
