@@ -307,6 +307,27 @@ test "a member can't flood another with offers" {
   })
 }
 
+test "swaps that were refused don't count as offers" {
+  with_server(() => {
+    join(["ann", "bo"])
+    _ = send("ann", "make white a1")
+    _ = send("bo", "make blue f12")
+    for _ in 0..20 {
+      expect send("bo", "swap 1 2") == "No: that wheel isn't yours."
+    }
+
+    expect send("bo", "swap 2 1").starts_with("Offer")
+  })
+}
+
+test "joins that were refused don't shut their address out" {
+  with_server(() => {
+    _ = exchange("a", "")
+    for _ in 0..100 { _ = send("a", "join ann short") }
+    expect send("a", "join ann curds-and-whey").starts_with("Welcome")
+  })
+}
+
 test "days pass while the server runs, and a long stop costs one night" {
   with_server(() => {
     join(["ann"])
