@@ -328,6 +328,37 @@ test "joins that were refused don't shut their address out" {
   })
 }
 
+test "a member may make just twenty offers at once, whatever is refused in between" {
+  slip = each("swap 1 2", "swap 2 2", "swap 2 9", "swap 9 1", "swap 2")
+  with_server(() => {
+    join(["ann", "bo"])
+    _ = send("ann", "make white a1")
+    _ = send("bo", "make blue f12")
+    for _ in 0..20 {
+      expect send("bo", slip).starts_with("No: ")
+      expect send("bo", "swap 2 1").starts_with("Offer")
+    }
+
+    expect send("bo", "swap 2 1") == "No: you've made a lot of offers. Wait a minute."
+  })
+}
+
+test "an address may join just a hundred times at once, whatever is refused in between" {
+  slip =
+    each("join aa curds-and-whey", "join zo short", "join zo password", "join z whey-and-curds")
+  with_server(() => {
+    for n in 0..100 {
+      name = n.zero_pad(2).bytes.map(digit => digit - '0' + 'a').utf8_lossy()
+      _ = exchange(name, "")
+      if n > 0 { expect send(name, slip).starts_with("No: ") }
+      expect send(name, "join {name} curds-and-whey").starts_with("Welcome")
+    }
+
+    expect knock("late", "join late curds-and-whey")
+      == "No: a lot of members have joined from your address. Wait a few minutes."
+  })
+}
+
 test "days pass while the server runs, and a long stop costs one night" {
   with_server(() => {
     join(["ann"])
