@@ -6,4 +6,5 @@ limits src/main.stet
   may read $BACKUP_SENT
   may edit $--data, data
   only src/door may use src/makers.Maker.hash_for_sign_in
+  only src/allowances may use server/rate
   nobody may use saved_state.Tx.skip_proof

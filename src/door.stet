@@ -2,12 +2,10 @@
 import net
 import server/account
 import server/credentials
-import server/rate
+import ./allowances
 import ./makers { Name }
 import ./refusal { Refusal }
 import ./state { database }
-
-const joins = rate.Rate { name: "joins", n: 30, per: 1h, burst: 100 }
 
 // A password has to fit in a line's 256 bytes, after `login` and the longest name.
 const password_rules = account.PasswordRules { max_bytes: 233 }
@@ -20,11 +18,15 @@ const unreadable_byte = "\u{fffd}"
 pub fn join(source: u64, typed_name: Str, password: Str) -> Name {
   name = Name.of(typed_name.lower_ascii()) else fail Refusal.bad_name
   if password.contains(unreadable_byte) { fail Refusal.unreadable_password }
-  rate.enforce(joins, "{source}")
-  hash = account.check_and_hash(password, password_rules)
-  _ = state.change(draft => {
-    draft.add_maker(name, hash)
-    ""
+
+  // A refusal costs the client nothing, so it mustn't cost the server a hash.
+  database.state().check_vacancy(name)
+  _ = allowances.joins.spend("{source}", () => {
+    hash = account.check_and_hash(password, password_rules)
+    state.change(draft => {
+      draft.add_maker(name, hash)
+      ""
+    })
   })
 
   name

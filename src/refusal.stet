@@ -9,6 +9,7 @@ pub type Refusal =
   | unreadable_password
   | name_taken
   | too_many_makers
+  | too_many_joins
   | wrong_password
   | door_is_busy
   | no_such_wheel
@@ -33,6 +34,7 @@ pub fn Refusal.explanation(self) -> Text {
     :unreadable_password => "that password isn't in UTF-8. Keep to ASCII, or switch to UTF-8."
     :name_taken => "that name is taken."
     :too_many_makers => "the cooperative has no room for more members."
+    :too_many_joins => "a lot of members have joined from your address. Wait a few minutes."
     :wrong_password => "that name and password don't match."
     :door_is_busy => "your password can't be checked just now. Try again shortly."
     :no_such_wheel => "there's no such wheel in the cave."

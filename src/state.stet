@@ -90,9 +90,13 @@ pub fn State.begin_next_day(edit self) { @today += 1 }
 
 // ## Makers
 
-pub fn State.add_maker(edit self, name: Name, password_hash: Str) {
+pub fn State.check_vacancy(self, name: Name) {
   if @makers.has(name) { fail Refusal.name_taken }
   if @makers.size() >= max_makers { fail Refusal.too_many_makers }
+}
+
+pub fn State.add_maker(edit self, name: Name, password_hash: Str) {
+  @check_vacancy(name)
   @makers.insert(name, Maker.new(password_hash))
 }
 

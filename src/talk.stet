@@ -5,7 +5,7 @@ import net
 import tasks
 import server/account
 import server/listener
-import server/rate
+import ./allowances
 import ./commands
 import ./door
 import ./makers { Name }
@@ -16,9 +16,6 @@ import ./state { database }
 import ./views
 
 const max_line_size = 256
-
-// Each offer puts a notice on another member's screen.
-const offers = rate.Rate { name: "offers", n: 6, per: 1m, burst: 20 }
 
 pub const options: listener.Options = listener.Options {
   idle_timeout: 5m,
@@ -120,15 +117,15 @@ fn enter(connection: listener.Connection, words: [Str]) -> Name {
 fn respond(maker: Name, line: Str) -> Text? {
   match protocol.parse(line) {
     :query(query) => views.show(database.state(), maker, query)
-    :command(command) => {
-      if command is :swap(_, _) and not rate.spend(offers, maker, 1) {
-        fail Refusal.too_many_offers
-      }
-
-      state.change(draft => commands.run(edit draft, maker, command))
-    }
+    :command(command) if command is :swap(_, _) =>
+      allowances.offers.spend(maker, () => carry_out(maker, command))
+    :command(command) => carry_out(maker, command)
     :quit => none
   }
+}
+
+fn carry_out(maker: Name, command: protocol.Command) -> Text {
+  state.change(draft => commands.run(edit draft, maker, command))
 }
 
 fn explain_failure(failure: error.Error) -> Text {
