@@ -81,3 +81,37 @@ test "the judges tell the story of a wheel with an eventful life" {
       Days 10-14: the blue mold spread from 4% to 23% of the rind.
     """
 }
+
+test "a mold that was washed off and caught again is traced to its second source" {
+  var cave = new_cave()
+  play(edit cave, "bo", ["make blue c4"])
+  pass_nights(edit cave, 8)
+  play(edit cave, "ann", ["make plain c5"])
+  pass_nights(edit cave, 4)
+  play(edit cave, "ann", ["move 2 f5"])
+  for _ in 0..7 {
+    play(edit cave, "ann", ["rinse", "wash 2"])
+    pass_nights(edit cave, 1)
+  }
+
+  expect say(edit cave, "ann", "look 2").contains("Rind: clean.")
+  play(edit cave, "bo", ["make blue f4"])
+  pass_nights(edit cave, 14)
+  expect say(edit cave, "ann", "sell 2").lines().filter(line => line.contains(" came "))
+    == ["  Days 20-26: welcome blue came through the air from #3 on F4."]
+}
+
+test "a starter that was washed off and caught again is traced too" {
+  var cave = new_cave()
+  play(edit cave, "ann", ["make blue c9"])
+  for _ in 0..6 {
+    play(edit cave, "ann", ["rinse", "wash 1"])
+    pass_nights(edit cave, 1)
+  }
+
+  expect say(edit cave, "ann", "look 1").contains("Rind: clean.")
+  play(edit cave, "ann", ["move 1 f5"])
+  play(edit cave, "bo", ["make blue f4"])
+  pass_nights(edit cave, 14)
+  expect say(edit cave, "ann", "sell 1").contains("blue came through the air from #2 on F4.")
+}
