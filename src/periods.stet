@@ -32,6 +32,12 @@ spec fn brings(day: Day, mold: Mold, source: Source) -> Bool {
   any arrival in day.arrivals { arrival.source == source and arrival.spores.of(mold) > 0 }
 }
 
+// Whether a mold was on the rind from the night of day `first` to the end. One that died out didn't
+// shape the wheel, even if more of it came afterward.
+spec fn has_lasted(mold: Mold, first: Int, mornings: [Condition]) -> Bool {
+  every at in first + 1..mornings.size { mornings[at].rind.of(mold) > 0 }
+}
+
 spec fn care_on(life: Life, at: Int) -> Care { life.days.get(at)?.care else life.care_today }
 
 // Whether the span runs from the first of the days that pass the test to the last, and there are
@@ -59,9 +65,11 @@ spec fn happened(period: Period, life: Life, mornings: [Condition], style: Style
     :stayed(shelf, lost, gained) => lost == before.moisture - after.moisture
       and gained == after.ripeness - before.ripeness
       and every at in first..last + 1 { life.days[at].shelf == shelf }
-    :caught(mold, source) =>
-      brings(life.days[first], mold, source) and brings(life.days[last], mold, source)
-    :spread(mold, from, to) => before.rind.of(mold) == from < to == after.rind.of(mold)
+    :caught(mold, source) => brings(life.days[first], mold, source)
+      and brings(life.days[last], mold, source)
+      and has_lasted(mold, first, mornings)
+    :spread(mold, from, to) =>
+      before.rind.of(mold) == from < to == after.rind.of(mold) and has_lasted(mold, first, mornings)
     :sagged(points) => points == after.sag - before.sag
       and every at in first..last + 1 { mornings[at + 1].sag > mornings[at].sag }
     :cracked(times) => times == last - first + 1

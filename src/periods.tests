@@ -46,7 +46,7 @@ test "whatever its record, all that the judges say of a wheel happened" (life: L
   expect periods.any(period => period.influence is :cracked(_)) == (condition.cracks > 0)
   for mold in condition.rind.visible() {
     is_traced = periods.any(period => period.influence is :caught(caught, _) and caught == mold)
-    expect is_traced or life.culture == mold
+    expect is_traced or life.mornings().all(morning => morning.rind.of(mold) > 0)
   }
 }
 
