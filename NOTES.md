@@ -27,5 +27,6 @@
 - A wheel has one offer out at a time. Either side may decline it, and it lapses, with no notice, if either wheel leaves its shelf. Promised wheels can be moved and swapped.
 - There's a fair at dawn on every seventh day, and entries close three days before. A promise can't be changed, and the wheel can't be sold meanwhile.
 - A score of 90 wins gold, 75 silver and 50 bronze. A ribbon pays 1.5 times the market price, or double for the featured style, and a coin for each day's notice. The top ribbon is best in show, for 30 more, and every wheel in a tie gets that in full. Without a ribbon, a wheel earns nothing.
+- The judges name one source for each mold on a finished wheel: the one that brought most of it, from the last morning that the rind had none until it showed. A starter that lasted needs none.
 - The market pays a style's value times the score, for whichever style pays best. A wheel can be sold after one night, and is sold for its owner after 60.
 - The cave has room for 10,000 members, and keeps 5,000 finished wheels and each member's latest 20 notices. One address may join 100 times at once and then 30 times an hour, and a member may make 20 offers at once and then 6 a minute.

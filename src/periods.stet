@@ -99,8 +99,12 @@ pub fn of(life: Life, style: Style) -> List<Period> {
     invariant every period in periods { happened(period, life, mornings, style) }
 
     if mornings[life.days.size].rind.of(mold) < least_noticed_cover { continue }
-    if life.culture != mold { periods.push(origin(life.days, mornings, mold)) }
-    if spurt(mornings, mold) is some(period) { periods.push(period) }
+
+    // A mold's story begins on the last morning that the rind had none. A starter that lasted has
+    // no such morning.
+    bare = mornings.find_last_where(morning => morning.rind.of(mold) == 0)
+    if bare is some(since) { periods.push(origin(life.days, mornings, mold, since)) }
+    if spurt(mornings, mold, bare else 0) is some(period) { periods.push(period) }
   }
 
   periods += handling(life) + damage(life, mornings, style)
@@ -167,19 +171,20 @@ fn stays(days: [Day], mornings: [Condition]) -> List<Period> {
   })
 }
 
-// The source that brought the most of a mold before it showed. Later spores hardly count, since by
-// then the wheel's own board is giving them back.
-fn origin(days: [Day], mornings: [Condition], mold: Mold) -> Period {
+// The source that brought the most of a mold from day `since` until it showed. Later spores hardly
+// count, because by then the wheel's own board is giving them back.
+fn origin(days: [Day], mornings: [Condition], mold: Mold, since: Size) -> Period {
+  claim since <= result.span.first
   claim result.span.is_within(days.size)
     and result.influence is :caught(caught, source)
     and caught == mold
     and brings(days[result.span.first], mold, source)
     and brings(days[result.span.last], mold, source)
 
-  shows = mornings.find_where(morning => morning.rind.of(mold) >= molds.visible_cover)
-  early = days[..shows else days.size]
+  shows = mornings[since..].find_where(morning => morning.rind.of(mold) >= molds.visible_cover)
+  early = days[..shows.map(after => since + after) else days.size]
   var brought = Map<Source, Int>()
-  for day in early {
+  for day in early[since..] {
     for arrival in day.arrivals {
       brought.get_or_insert(arrival.source, 0) += arrival.spores.of(mold)
     }
@@ -187,21 +192,24 @@ fn origin(days: [Day], mornings: [Condition], mold: Mold) -> Period {
 
   source = brought.keys().max_by(each => brought[each]) else panic("mold comes from a source")
   nights = span_where(early.size, at => {
-    early[at].arrivals.any(arrival => arrival.source == source and arrival.spores.of(mold) > 0)
+    at >= since
+      and early[at].arrivals.any(
+        arrival => arrival.source == source and arrival.spores.of(mold) > 0
+      )
   })
 
   (span, _) = nights else panic("that source brought some")
   Period { span, influence: :caught(mold, source) }
 }
 
-// The few nights in which a mold gained most, if it gained enough to notice.
-fn spurt(mornings: [Condition], mold: Mold) -> Period? {
-  nights = min(spurt_nights, mornings.size - 1)
-  covers = mornings.map(morning => morning.rind.of(mold))
+// The few nights from day `since` on in which a mold gained most, if it gained enough to notice.
+fn spurt(mornings: [Condition], mold: Mold, since: Size) -> Period? {
+  covers = mornings[since..].map(morning => morning.rind.of(mold))
+  nights = min(spurt_nights, covers.size - 1)
   gains = List.filled_by(covers.size - nights, at => covers[at + nights] - covers[at])
   first = try gains.find_max_by(gain => gain)
   if gains[first] < molds.visible_cover { return none }
-  span = Span { first, last: first + nights - 1 }
+  span = Span { first: since + first, last: since + first + nights - 1 }
   Period { span, influence: :spread(mold, covers[first], covers[first + nights]) }
 }
 
