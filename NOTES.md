@@ -3,6 +3,9 @@
 ## Open questions
 - **What does a swap exchange?** SPEC.md says that it leaves each wheel on exactly one shelf, so here the two wheels trade shelves, and each keeps its owner.
 - **Should the cave wait for absent players?** Here it doesn't. Days pass whenever the server runs, at a pace that its operator sets, and however long it's stopped, only one night passes.
+- **Should one person be able to take the whole cave?** Here anyone may join, and 18 accounts from one address fill all 72 shelves in a second. Invitations, or a lower limit for each address, would stop that, but would hinder a group on one network.
+- **Should offers push verdicts out of `news`?** Here they share a member's 20 notices, so 20 offers from someone else hide an absent member's verdict. The coins are paid, and `look` has the report for anyone who remembers the wheel's number. Verdicts could be kept apart.
+- **Should the judges tell the whole story?** Here they pick, by the rules below. A wheel that lost 16 points in seven sags is told of four, worth 10. If a mold was washed down to a trace and a new neighbor then added far more, only the first source is named. The diary has every day.
 
 ## Rules that must always hold
 1. My cheese's grade follows from its recorded conditions and care. Whose it is makes no difference.
@@ -27,6 +30,6 @@
 - A wheel has one offer out at a time. Either side may decline it, and it lapses, with no notice, if either wheel leaves its shelf. Promised wheels can be moved and swapped.
 - There's a fair at dawn on every seventh day, and entries close three days before. A promise can't be changed, and the wheel can't be sold meanwhile.
 - A score of 90 wins gold, 75 silver and 50 bronze. A ribbon pays 1.5 times the market price, or double for the featured style, and a coin for each day's notice. The top ribbon is best in show, for 30 more, and every wheel in a tie gets that in full. Without a ribbon, a wheel earns nothing.
-- The judges name one source for each mold on a finished wheel: the one that brought most of it, from the last morning that the rind had none until it showed. A starter that lasted needs none.
+- The judges name one source for each mold that covers at least 1.2% of a finished wheel: the one that brought most of it, from the last morning that the rind had none until it showed. A starter that lasted needs none. They mention only its four longest stays, sags and spells of cracking.
 - The market pays a style's value times the score, for whichever style pays best. A wheel can be sold after one night, and is sold for its owner after 60.
-- The cave has room for 10,000 members, and keeps 5,000 finished wheels and each member's latest 20 notices. One address may join 100 times at once and then 30 times an hour, and a member may make 20 offers at once and then 6 a minute.
+- The cave has room for 10,000 members, and keeps 5,000 finished wheels and each member's latest 20 notices. One address may join 100 times at once and then 30 times an hour, and a member may make 20 offers at once and then 6 a minute. A try that's refused doesn't count.
