@@ -1,9 +1,6 @@
 # Notes
 
 ## Open questions
-- **What does a swap exchange?** SPEC.md says that it leaves each wheel on exactly one shelf, so here the two wheels trade shelves, and each keeps its owner.
-- **Should the cave wait for absent players?** Here it doesn't. Days pass whenever the server runs, at a pace that its operator sets, and however long it's stopped, only one night passes.
-- **Should one person be able to take the whole cave?** Here anyone may join, and 18 accounts from one address fill all 72 shelves in a second. Invitations, or a lower limit for each address, would stop that, but would hinder a group on one network.
 - **Should offers push verdicts out of `news`?** Here they share a member's 20 notices, so 20 offers from someone else hide an absent member's verdict. The coins are paid, and `look` has the report for anyone who remembers the wheel's number. Verdicts could be kept apart.
 - **Should the judges tell the whole story?** Here they pick, by the rules below. A wheel that lost 16 points in seven sags is told of four, worth 10. If a mold was washed down to a trace and a new neighbor then added far more, only the first source is named. The diary has every day.
 
@@ -17,8 +14,10 @@
 7. Whatever the server has confirmed is still there after a crash.
 
 ## Other rules
+- Anyone may join, with no invitation, and nothing ties an account to a person. The cave is for a group whose members trust each other.
 - A name is 2 to 16 letters, and case is ignored in everything but passwords. A password is one word in UTF-8, of at least 8 characters and at most 233 bytes, and not a very common one. It can't be changed or recovered.
 - Before sign-in, a wrong password, five silent minutes or any line but `join` or `login` closes the connection. A line over 256 bytes always does.
+- Days pass whenever the server runs, for absent players too. However long it's stopped, only one night passes.
 - Dawn comes at each multiple of `--day` on the UTC clock, so the first day after a start may be short.
 - A member starts with 100 coins. Milk costs 10, and each wheel's shelf costs 1 a night. A member may keep four wheels, and may go into debt, but while in debt can make a wheel only if they have none.
 - Anyone may look at any wheel, shelf or diary. Only its owner may turn, wash, sample, move, promise or sell a wheel, or scrub the board under it.
@@ -27,6 +26,7 @@
 - Each day of sampling makes one bore. The first two are free, and each later one costs 3 points. A bore or a crack helps blue to grow.
 - Air carries mold and moisture to the four shelves beside a wheel. It carries most mold toward the back.
 - Mold on a board fades, except in the damp corners (A11, A12, F11 and F12), whose boards begin with wild grey. Each member has their own brush, which keeps its mold until it's rinsed.
+- A swap trades shelves, and not owners.
 - A wheel has one offer out at a time. Either side may decline it, and it lapses, with no notice, if either wheel leaves its shelf. Promised wheels can be moved and swapped.
 - There's a fair at dawn on every seventh day, and entries close three days before. A promise can't be changed, and the wheel can't be sold meanwhile.
 - A score of 90 wins gold, 75 silver and 50 bronze. A ribbon pays 1.5 times the market price, or double for the featured style, and a coin for each day's notice. The top ribbon is best in show, for 30 more, and every wheel in a tie gets that in full. Without a ribbon, a wheel earns nothing.

@@ -9,6 +9,8 @@ A game for several players, who age cheeses in one cellar of 72 shelves. It's co
 
 `--day` is how long a day in the cave lasts. A cheese takes 14 to 38 days, so `20s` suits one sitting and `6h` a slow game among friends. The cave is saved in the `--data` folder. Connections aren't encrypted, passwords included, so keep the server on a network that you trust, or behind a tunnel.
 
+Anyone who can reach the server may join, so the cave is for a group whose members trust each other. One person with 18 accounts could take every shelf.
+
 ## Playing
 
 Connect with a line-by-line client, such as `nc 127.0.0.1 7000`, and type:
