@@ -307,6 +307,33 @@ test "a member can't flood another with offers" {
   })
 }
 
+test "offers don't push a verdict out of the news, before or after a restart" {
+  verdict: List<Text> = [
+    "Day 14: #1 scored 76 as bloomy: silver and best in show at the Blossom Fair, for 119 coins. See `look 1`.",
+  ]
+  terms = "bo's #3 on F1 would trade shelves with ann's #2 on A1"
+  offers = List.filled_by(20, at => "Day 14: Offer {at + 1}: {terms}. To agree, `accept {at + 1}`.")
+  with_server(() => {
+    join(["ann", "bo"])
+    for line in ["make white c6", "promise 1 bloomy 14", "make plain a1"] { _ = send("ann", line) }
+    _ = send("bo", "make plain f1")
+    sleep_through(13)
+    for _ in 0..20 { _ = send("bo", "swap 3 2") }
+    _ = knock("back", "login ann curds-and-whey")
+    expect send("back", "news") == (verdict + offers).join("\n")
+
+    _ = send("bo", "decline 20")
+    expect listen("back") == "* bo called off offer 20.\n"
+    latest = (verdict + offers[1..] + ["Day 14: bo called off offer 20."]).join("\n")
+    expect send("back", "news") == latest
+
+    power_loss()
+    start([])
+    _ = knock("later", "login ann curds-and-whey")
+    expect send("later", "news") == latest
+  })
+}
+
 test "swaps that were refused don't count as offers" {
   with_server(() => {
     join(["ann", "bo"])
