@@ -1,7 +1,6 @@
 # Notes
 
 ## Open questions
-- **Should offers push verdicts out of `news`?** Here they share a member's 20 notices, so 20 offers from someone else hide an absent member's verdict. The coins are paid, and `look` has the report for anyone who remembers the wheel's number. Verdicts could be kept apart.
 - **Should the judges tell the whole story?** Here they pick, by the rules below. A wheel that lost 16 points in seven sags is told of four, worth 10. If a mold was washed down to a trace and a new neighbor then added far more, only the first source is named. The diary has every day.
 
 ## Rules that must always hold
@@ -12,6 +11,7 @@
 5. What the judges say about my wheel really happened, on the days that they name.
 6. A wheel that I promised is judged at that fair, as that style, and I'm paid for a wheel only once.
 7. Whatever the server has confirmed is still there after a crash.
+8. Nothing that another member does can push a verdict out of my `news`.
 
 ## Other rules
 - Anyone may join, with no invitation, and nothing ties an account to a person. The cave is for a group whose members trust each other.
@@ -32,4 +32,5 @@
 - A score of 90 wins gold, 75 silver and 50 bronze. A ribbon pays 1.5 times the market price, or double for the featured style, and a coin for each day's notice. The top ribbon is best in show, for 30 more, and every wheel in a tie gets that in full. Without a ribbon, a wheel earns nothing.
 - The judges name one source for each mold that covers at least 1.2% of a finished wheel: the one that brought most of it, from the last morning that the rind had none until it showed. A starter that lasted needs none. They mention only its four longest stays, sags and spells of cracking.
 - The market pays a style's value times the score, for whichever style pays best. A wheel can be sold after one night, and is sold for its owner after 60.
-- The cave has room for 10,000 members, and keeps 5,000 finished wheels and each member's latest 20 notices. One address may join 100 times at once and then 30 times an hour, and a member may make 20 offers at once and then 6 a minute. A try that's refused doesn't count.
+- A member keeps their latest 20 verdict notices (from a fair, or the sale at 60 days), and their latest 20 other notices besides. `news` shows them in one list, in the order they were sent.
+- The cave has room for 10,000 members, and keeps 5,000 finished wheels. One address may join 100 times at once and then 30 times an hour, and a member may make 20 offers at once and then 6 a minute. A try that's refused doesn't count.

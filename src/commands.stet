@@ -70,6 +70,9 @@ pub fn run(edit state: State, maker: Name, command: Command) -> Text {
     }
   }
 
+  // No command pushes a verdict out of anyone's news.
+  claim if succeeds { state.keeps_verdict_notices(before) }
+
   match command {
     :make(culture, shelf) => make(edit state, maker, culture, shelf)
     :turn(wheel) => turn(edit state, maker, wheel)
@@ -90,18 +93,26 @@ pub fn run(edit state: State, maker: Name, command: Command) -> Text {
     }
     :swap(mine, theirs) => {
       offer = state.floor.offer(maker, mine, theirs)
-      state.tell(offer.to.spot.owner, "{wording.offer(offer)} To agree, `accept {offer.id}`.")
+      state.tell(
+        offer.to.spot.owner,
+        :other,
+        "{wording.offer(offer)} To agree, `accept {offer.id}`.",
+      )
       "{wording.offer(offer)}\nNothing moves until {offer.to.spot.owner} accepts."
     }
     :accept(id) => {
       offer = state.floor.accept(maker, id)
-      state.tell(offer.from.spot.owner, "{maker} accepted offer {id}. {wording.swap(offer)}")
+      state.tell(
+        offer.from.spot.owner,
+        :other,
+        "{maker} accepted offer {id}. {wording.swap(offer)}",
+      )
       wording.swap(offer)
     }
     :decline(id) => {
       offer = state.floor.decline(maker, id)
       other = if offer.from.spot.owner == maker { offer.to } else { offer.from }
-      state.tell(other.spot.owner, "{maker} called off offer {id}.")
+      state.tell(other.spot.owner, :other, "{maker} called off offer {id}.")
       "Offer {id} is off."
     }
     :promise(wheel, style, fair_day) => {

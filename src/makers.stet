@@ -24,7 +24,24 @@ pub fn Maker.new(password_hash: Str) -> Maker { Maker { password_hash } }
 // package.stet lets only the sign-in code call this.
 pub fn Maker.hash_for_sign_in(self) -> Text { @password_hash }
 
-pub data Notice { day: Int, text: Text }
+// A verdict is from a fair, or from the sale of a wheel that grew too old.
+pub type NoticeKind = verdict | other
+
+pub data Notice { day: Int, kind: NoticeKind, text: Text }
+
+pub Notice is store.Row {
+  version = 2
+
+  // Of the notices that were saved without a kind, only a verdict begins with a wheel's number.
+  fn upgrade(take old: NoticeV1) -> Notice {
+    kind: NoticeKind = if old.text.starts_with("#") { :verdict } else { :other }
+    Notice { day: old.day, kind, text: old.text }
+  }
+}
+
+data NoticeV1 { day: Int, text: Text }
+
+pub NoticeV1 is store.Row
 
 // A member in debt may still keep one wheel, so that there's always a way back.
 pub fn Maker.shelf_allowance(self) -> Int {

@@ -181,5 +181,5 @@ fn send_out(edit state: State, wheel: WheelId, verdict: Verdict) {
   claim state.has_only_judged(old state)
 
   finished = state.finish(wheel, verdict)
-  state.tell(finished.owner, "{report.headline(wheel, finished)} See `look {wheel}`.")
+  state.tell(finished.owner, :verdict, "{report.headline(wheel, finished)} See `look {wheel}`.")
 }

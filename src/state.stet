@@ -9,7 +9,7 @@ import ./fairs { Promise }
 import ./floor { Floor, WheelId }
 import ./layout { Percent, Shelf }
 import ./life { Care, Life }
-import ./makers { Maker, Name, Notice }
+import ./makers { Maker, Name, Notice, NoticeKind }
 import ./molds { Molds }
 import ./refusal { Refusal }
 import ./sources { comes_from }
@@ -17,7 +17,7 @@ import ./spread
 import ./verdicts { FinishedWheel, Verdict }
 
 const max_makers = 10_000
-const notices_kept = 20  // for each member
+const notices_kept = 20  // of each kind, for each member
 
 // Beyond this, the oldest is forgotten. That's never one that has just been judged, because fewer
 // wheels than this can finish in one wheel's lifetime.
@@ -119,12 +119,32 @@ pub fn State.set_brush(edit self, name: Name, brush: Molds) {
 
 // ## Notices
 
-pub fn State.tell(edit self, name: Name, text: Str) {
+pub fn State.tell(edit self, name: Name, kind: NoticeKind, text: Str) {
+  // A notice can only push out one of the same member's, and of the same kind.
+  claim every key: (Name, Int) {
+    if (old @notices).row(key) is some(notice) and (key.0 != name or notice.kind != kind) {
+      @notices.row(key) == notice
+    }
+  }
+
   var maker = @maker(name)
   maker.notices_sent += 1
-  @notices.insert((name, maker.notices_sent), Notice { day: @today, text })
-  @notices.remove((name, maker.notices_sent - notices_kept))
+  @notices.insert((name, maker.notices_sent), Notice { day: @today, kind, text })
   @makers.put(name, maker)
+
+  alike = @notices.all().under(name).to_list().filter(((_, notice)) => notice.kind == kind)
+  if alike.size > notices_kept {
+    (oldest, _) = alike[0]
+    @notices.remove(oldest)
+  }
+}
+
+pub spec fn State.keeps_verdict_notices(self, before: State) -> Bool {
+  every key: (Name, Int) {
+    if before.notices.row(key) is some(notice) and notice.kind is :verdict {
+      @notices.row(key) == notice
+    }
+  }
 }
 
 // A member's notices are numbered from 1.
