@@ -1,4 +1,5 @@
 import ./play { new_cave, pass_nights, play, say }
+import ./state { State }
 
 // The wheel as it was on the morning of its day `at`.
 fn rewound(life: Life, at: Int) -> Condition {
@@ -114,4 +115,47 @@ test "a starter that was washed off and caught again is traced too" {
   play(edit cave, "bo", ["make blue f4"])
   pass_nights(edit cave, 14)
   expect say(edit cave, "ann", "sell 1").contains("blue came through the air from #2 on F4.")
+}
+
+// It's day 21. Ann's #3 caught blue from #1, and she has washed that down to 1% on C9.
+fn cave_with_faded_blue() -> State {
+  var cave = new_cave()
+  play(edit cave, "bo", ["make blue a5", "make blue f5"])
+  pass_nights(edit cave, 14)
+  play(edit cave, "ann", ["make plain b5"])
+  pass_nights(edit cave, 3)
+  play(edit cave, "ann", ["move 3 c9"])
+  for _ in 18..=20 {
+    play(edit cave, "ann", ["rinse", "scrub 3", "wash 3"])
+    pass_nights(edit cave, 1)
+  }
+
+  expect say(edit cave, "ann", "look 3").contains("Rind: 1% blue.")
+  cave
+}
+
+test "a mold that was washed down and came back from a new neighbor is traced to both" {
+  var cave = cave_with_faded_blue()
+  play(edit cave, "ann", ["move 3 e5"])
+  pass_nights(edit cave, 9)
+
+  report = say(edit cave, "ann", "sell 3")
+  expect report.starts_with("#3 scored 33 as blue")
+  expect report.lines().filter(line => line.contains(" came ")) == [
+    "  Days 15-17: welcome blue came through the air from #1 on A5.",
+    "  Days 21-22: welcome blue came through the air from #2 on F5.",
+  ]
+}
+
+test "a mold that was washed down and grew back by itself has one source" {
+  var cave = cave_with_faded_blue()
+  for _ in 21..=39 {
+    play(edit cave, "ann", ["scrub 3"])
+    pass_nights(edit cave, 1)
+  }
+
+  report = say(edit cave, "ann", "sell 3")
+  expect report.starts_with("#3 scored 8 as ")
+  expect report.lines().filter(line => line.contains(" came "))
+    == ["  Days 15-17: welcome blue came through the air from #1 on A5."]
 }
