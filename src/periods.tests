@@ -1,3 +1,6 @@
+import ./floor { WheelId }
+import ./life { Arrival }
+import ./molds { Molds }
 import ./play { new_cave, pass_nights, play, say }
 import ./state { State }
 
@@ -158,4 +161,98 @@ test "a mold that was washed down and grew back by itself has one source" {
   expect report.starts_with("#3 scored 8 as ")
   expect report.lines().filter(line => line.contains(" came "))
     == ["  Days 15-17: welcome blue came through the air from #1 on A5."]
+}
+
+// Who brought most of a mold from the morning `since` until it showed. A tie goes to the source
+// that's first in those days of the diary.
+fn main_source(life: Life, covers: [Cover], mold: Mold, since: Int) -> Period? {
+  var entries = List<(Int, Source, Int)>()
+  for at in since..life.days.size {
+    if covers[at] >= 50 { break }
+    for each in life.days[at].arrivals { entries.push((at, each.source, each.spores.of(mold))) }
+  }
+
+  var best: Period? = none, most = 0
+  for (_, source, _) in entries {
+    own = entries.filter(((_, from, spores)) => from == source and spores > 0)
+    total = own.sum(((_, _, spores)) => spores)
+    if total <= most { continue }
+    most = total
+    span = Span { first: own[0].0, last: own[own.size - 1].0 }
+    best = Period { span, influence: :caught(mold, source) }
+  }
+
+  best
+}
+
+// Follows a mold from morning to morning, by the rule in NOTES.md.
+fn sources_due(life: Life, mold: Mold) -> List<Period> {
+  covers = life.mornings().map(morning => morning.rind.of(mold))
+  if covers[life.days.size] < 12 { return [] }
+
+  var first: Period? = none, second: Period? = none
+  for at, cover in covers {
+    if cover == 0 {
+      first = main_source(life, covers, mold, at)
+      second = none
+    } else if at > 0 and covers[at - 1] >= 50 and cover < 50 {
+      second = main_source(life, covers, mold, at)
+    }
+  }
+
+  [first, second].filter_map(period => period)
+}
+
+const c5 = Shelf { row: 2, bay: 5 }
+
+const carriers: List<Source> = [
+  :board(c5),
+  :air(WheelId(1), Shelf { row: 1, bay: 5 }),
+  :air(WheelId(2), Shelf { row: 3, bay: 5 }),
+]
+
+// Doses are few and small, so that sources tie, and a mold shows and fades several times.
+table Dose | spores: Molds {
+  nothing  | Molds {}
+  trace    | Molds { blue: 2 }
+  puff     | Molds { blue: 10, white: 2 }
+  cloud    | Molds { blue: 25 }
+  other    | Molds { white: 25, red: 2 }
+}
+
+type Few = Int where 0 <= it <= 4
+
+// Some nights of catching a dose from each carrier, and then some of being washed.
+data Bout { doses: [Dose; 3], nights: Few, washes: Few }
+type Bouts = List<Bout> where it.size <= 6
+
+test "the judges name just the sources that are due" (culture: Mold?, bouts: Bouts) {
+  var life = Life { culture, made_on: 1 }
+  for bout in bouts {
+    arrivals = List
+      .filled_by(3, at => Arrival { source: carriers[at], spores: bout.doses[at].spores })
+      .filter(arrival => arrival.spores.total() > 0)
+    for night in 0..bout.nights + bout.washes {
+      if night >= bout.nights { life.care_today.wash = Molds {} }
+      life.end_day(c5, c5.bare_climate(), if night < bout.nights { arrivals } else { [] })
+
+      periods = of(life, :blue)
+      for mold in Mold.all {
+        named = periods.filter(period => period.influence is :caught(caught, _) and caught == mold)
+        expect named == sources_due(life, mold)
+      }
+    }
+  }
+}
+
+test "a starter that was washed down and came back is traced to what brought it back" {
+  var cave = new_cave()
+  play(edit cave, "bo", ["make blue f4"])
+  pass_nights(edit cave, 14)
+  play(edit cave, "ann", ["make blue c9", "wash 2"])
+  pass_nights(edit cave, 1)
+  play(edit cave, "ann", ["move 2 f5"])
+  pass_nights(edit cave, 9)
+  expect say(edit cave, "ann", "sell 2").lines().filter(line => line.contains(" came "))
+    == ["  Day 16: welcome blue came through the air from #1 on F4."]
 }
