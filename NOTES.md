@@ -30,7 +30,11 @@
 - A wheel has one offer out at a time. Either side may decline it, and it lapses, with no notice, if either wheel leaves its shelf. Promised wheels can be moved and swapped.
 - There's a fair at dawn on every seventh day, and entries close three days before. A promise can't be changed, and the wheel can't be sold meanwhile.
 - A score of 90 wins gold, 75 silver and 50 bronze. A ribbon pays 1.5 times the market price, or double for the featured style, and a coin for each day's notice. The top ribbon is best in show, for 30 more, and every wheel in a tie gets that in full. Without a ribbon, a wheel earns nothing.
-- The judges name one source for each mold that covers at least 1.2% of a finished wheel: the one that brought most of it, from the last morning that the rind had none until it showed. A starter that lasted needs none. They mention only its four longest stays, sags and spells of cracking.
+- The judges trace each mold that covers at least 1.2% of a finished wheel. A mold shows when it covers at least 5%.
+  - Its first source is the one that brought most of it, from the last morning that the rind had none until it showed. A starter that lasted needs none.
+  - Its second, even for a starter, is the one that brought most from the last morning on which it stopped showing, if the rind has had some ever since, until it showed again. There's none if nothing brought any. It may be the first source again, or the wheel's own board.
+  - If the mold didn't go on to show, they count to the end. A source is dated from the first to the last of those days on which it brought some. A tie goes to the one that's first in those days of the diary, with any mold.
+- The judges mention only a wheel's four longest stays, sags and spells of cracking.
 - The market pays a style's value times the score, for whichever style pays best. A wheel can be sold after one night, and is sold for its owner after 60.
 - A member keeps their latest 20 verdict notices (from a fair, or the sale at 60 days), and their latest 20 other notices besides. `news` shows them in one list, in the order they were sent.
 - The cave has room for 10,000 members, and keeps 5,000 finished wheels. One address may join 100 times at once and then 30 times an hour, and a member may make 20 offers at once and then 6 a minute. A try that's refused doesn't count.

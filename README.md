@@ -33,6 +33,8 @@ Here's part of the report on a wheel that had a blue neighbor:
       Days 1-11: stray blue came through the air from #5 on B6.
       Days 4-8: the white bloom spread from 20% to 83% of the rind.
 
+A mold gets at most two sources in a report: what first brought it, and what brought most after it last stopped showing. The diary (`diary 1`) has the rest.
+
 A reply ends with an empty line, and a refusal begins with `No:`. A line that begins with `*` is news, such as a dawn or an offer, and comes between replies.
 
 ## What's proved

@@ -103,7 +103,16 @@ pub fn of(life: Life, style: Style) -> List<Period> {
     // A mold's story begins on the last morning that the rind had none. A starter that lasted has
     // no such morning.
     bare = mornings.find_last_where(morning => morning.rind.of(mold) == 0)
-    if bare is some(since) { periods.push(origin(life.days, mornings, mold, since)) }
+    if bare is some(since) {
+      periods.push(origin(life.days, mornings, mold, since) else panic("mold comes from a source"))
+    }
+
+    // One that stopped showing may have had a second source, or have grown back by itself.
+    if last_fading(mornings, mold, bare else 0) is some(since)
+        and origin(life.days, mornings, mold, since) is some(period) {
+      periods.push(period)
+    }
+
     if spurt(mornings, mold, bare else 0) is some(period) { periods.push(period) }
   }
 
@@ -171,15 +180,28 @@ fn stays(days: [Day], mornings: [Condition]) -> List<Period> {
   })
 }
 
-// The source that brought the most of a mold from day `since` until it showed. Later spores hardly
-// count, because by then the wheel's own board is giving them back.
-fn origin(days: [Day], mornings: [Condition], mold: Mold, since: Size) -> Period {
-  claim since <= result.span.first
-  claim result.span.is_within(days.size)
-    and result.influence is :caught(caught, source)
-    and caught == mold
-    and brings(days[result.span.first], mold, source)
-    and brings(days[result.span.last], mold, source)
+// The last morning after day `since` on which a mold stopped showing.
+fn last_fading(mornings: [Condition], mold: Mold, since: Size) -> Size? {
+  for at in reverse since + 1..mornings.size {
+    if mornings[at].rind.of(mold) < molds.visible_cover <= mornings[at - 1].rind.of(mold) {
+      return at
+    }
+  }
+
+  none
+}
+
+// The source that brought the most of a mold from day `since` until it showed, if any brought some.
+// Later spores hardly count, because by then the wheel's own board is giving them back.
+fn origin(days: [Day], mornings: [Condition], mold: Mold, since: Size) -> Period? {
+  claim if result is some(period) {
+    since <= period.span.first
+      and period.span.is_within(days.size)
+      and period.influence is :caught(caught, source)
+      and caught == mold
+      and brings(days[period.span.first], mold, source)
+      and brings(days[period.span.last], mold, source)
+  }
 
   shows = mornings[since..].find_where(morning => morning.rind.of(mold) >= molds.visible_cover)
   early = days[..shows.map(after => since + after) else days.size]
@@ -190,7 +212,7 @@ fn origin(days: [Day], mornings: [Condition], mold: Mold, since: Size) -> Period
     }
   }
 
-  source = brought.keys().max_by(each => brought[each]) else panic("mold comes from a source")
+  source = try brought.keys().max_by(each => brought[each])
   nights = span_where(early.size, at => {
     at >= since
       and early[at].arrivals.any(
@@ -198,7 +220,7 @@ fn origin(days: [Day], mornings: [Condition], mold: Mold, since: Size) -> Period
       )
   })
 
-  (span, _) = nights else panic("that source brought some")
+  (span, _) = try nights  // The sources may all have brought only other molds.
   Period { span, influence: :caught(mold, source) }
 }
 
