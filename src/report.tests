@@ -149,3 +149,38 @@ test "the judges and the diary tell air, board and brush apart, and date the was
   expect say(edit cave, "bo", "diary 3").lines()[3].words().list().join(" ")
     == "9 A12 14C 99% washed grey from the board; white+grey by air from #2; blue from the brush"
 }
+
+// The report on a wheel that was turned every fourth day, which is a day too late.
+fn report_on_sagging_wheel(sold_on: Int) -> Text {
+  var cave = new_cave()
+  play(edit cave, "ann", ["make grey c10"])
+  pass_nights(edit cave, 4)
+  while cave.today < sold_on {
+    play(edit cave, "ann", ["turn 1"])
+    pass_nights(edit cave, 4)
+  }
+
+  say(edit cave, "ann", "sell 1")
+}
+
+fn days_of_sags(report: Str) -> List<Text> {
+  story(report).filter(line => line.contains("unturned")).map(line => "{line.cut(':').0}")
+}
+
+test "a report names four sags, and ends with the count and cost of the others" {
+  (sold_on, marks, others) = each(
+    (29, "Marks: 84 (shape -16).", "3 times (-6)"),
+    (25, "shape -14", "twice (-4)"),
+    (21, "shape -12", "once (-2)"),
+  )
+  report = report_on_sagging_wheel(sold_on)
+  expect report.contains(marks)
+  expect days_of_sags(report) == ["Day 4", "Day 8", "Day 12", "Day 16"]
+  expect report.lines().last() == "  Besides these, it sagged {others}."
+}
+
+test "a report that names every sag speaks of no others" {
+  report = report_on_sagging_wheel(17)
+  expect report.contains("shape -10") and not report.contains("Besides")
+  expect days_of_sags(report) == ["Day 4", "Day 8", "Day 12", "Day 16"]
+}
