@@ -184,3 +184,31 @@ test "a report that names every sag speaks of no others" {
   expect report.contains("shape -10") and not report.contains("Besides")
   expect days_of_sags(report) == ["Day 4", "Day 8", "Day 12", "Day 16"]
 }
+
+// `line` ends like "(-9)."
+fn cost_in(line: Str) -> Int {
+  (_, points) = line.trim_suffix(").").cut_text("(-")
+  points?.to_int() else panic("a sag has a cost")
+}
+
+// The nights from each turn to the next.
+type Rests = List<Nights> where it.size <= 15
+
+test "the sags in a report add up to the mark for shape" (shelf: Shelf, rests: Rests) {
+  var life = Life { culture: none, made_on: 1 }, sags = 0
+  for nights in rests {
+    sag_before = life.condition().sag
+    life.care_today.is_turned = true
+    for _ in 0..nights { life.end_day(shelf, shelf.bare_climate(), []) }
+    if life.condition().sag > sag_before { sags += 1 }
+  }
+
+  verdict = verdicts.at_market(life)
+  lines = story(full(WheelId(1), FinishedWheel { owner: "ann", life, verdict }))
+  told = lines.filter(line => line.contains("sagged"))
+  expect told.sum(line => cost_in(line)) == verdict.faults.shape
+  expect told.size == min(sags, 5)
+  if sags > 4 {
+    expect lines[lines.size - 1].starts_with("Besides these, it sagged {in_words(sags - 4)} (-")
+  }
+}
