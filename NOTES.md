@@ -1,14 +1,11 @@
 # Notes
 
-## Open questions
-- **Should the judges tell the whole story?** Here they pick, by the rules below. A wheel that lost 16 points in seven sags is told of four, worth 10. If a mold was washed down to a trace and a new neighbor then added far more, only the first source is named. The diary has every day.
-
 ## Rules that must always hold
 1. My cheese's grade follows from its recorded conditions and care. Whose it is makes no difference.
 2. Mold reaches my wheel only from a real source: its own starter culture, a neighbor's rind, the board under it, or a brush that picked it up.
 3. Nobody moves, handles or sells my wheel but me, and it's swapped only on terms that I agreed to.
 4. Every wheel in the cave is on exactly one shelf, and no shelf holds two.
-5. What the judges say about my wheel really happened, on the days that they name.
+5. What the judges say about my wheel really happened, on the days that they name, and the points that they give for sags add up to my mark for shape.
 6. A wheel that I promised is judged at that fair, as that style, and I'm paid for a wheel only once.
 7. Whatever the server has confirmed is still there after a crash.
 8. Nothing that another member does can push a verdict out of my `news`.
@@ -34,7 +31,7 @@
   - Its first source is the one that brought most of it, from the last morning that the rind had none until it showed. A starter that lasted needs none.
   - Its second, even for a starter, is the one that brought most from the last morning on which it stopped showing, if the rind has had some ever since, until it showed again. There's none if nothing brought any. It may be the first source again, or the wheel's own board.
   - If the mold didn't go on to show, they count to the end. A source is dated from the first to the last of those days on which it brought some. A tie goes to the one that's first in those days of the diary, with any mold.
-- The judges mention only a wheel's four longest stays, sags and spells of cracking.
+- The judges name only a wheel's four longest stays, sags and spells of cracking. If there were other sags, the report ends with their count and cost.
 - The market pays a style's value times the score, for whichever style pays best. A wheel can be sold after one night, and is sold for its owner after 60.
 - A member keeps their latest 20 verdict notices (from a fair, or the sale at 60 days), and their latest 20 other notices besides. `news` shows them in one list, in the order they were sent.
 - The cave has room for 10,000 members, and keeps 5,000 finished wheels. One address may join 100 times at once and then 30 times an hour, and a member may make 20 offers at once and then 6 a minute. A try that's refused doesn't count.

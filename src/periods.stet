@@ -22,6 +22,10 @@ pub fn Span.size(self) -> Int { @last - @first + 1 }
 
 pub data Period { span: Span, influence: Influence }
 
+pub fn Period.sag_points(self) -> Int {
+  if @influence is :sagged(points) { points } else { 0 }
+}
+
 const max_of_a_kind = 4         // The judges mention only the longest stays, and so on.
 const least_noticed_cover = 12  // the least stray mold that costs a point
 const spurt_nights = 5
@@ -118,6 +122,12 @@ pub fn of(life: Life, style: Style) -> List<Period> {
 
   periods += handling(life) + damage(life, mornings, style)
   periods.sorted_by(period => period.span.first)
+}
+
+// The sags that `of` leaves out.
+pub fn other_sags(life: Life) -> List<Period> {
+  all = sags(life.mornings())
+  copy all[min(max_of_a_kind, all.size)..]
 }
 
 // Splits `0..count` into runs with the same key.
@@ -252,18 +262,24 @@ fn handling(life: Life) -> List<Period> {
   periods
 }
 
+// Every sag, the longest first.
+fn sags(mornings: [Condition]) -> List<Period> {
+  var periods = List<Period>()
+  for span in runs(mornings.size - 1, at => mornings[at + 1].sag > mornings[at].sag) {
+    points = mornings[span.last + 1].sag - mornings[span.first].sag
+    if points > 0 { periods.push(Period { span, influence: :sagged(points) }) }
+  }
+
+  periods.sorted_by(period => -period.span.size())
+}
+
 fn damage(life: Life, mornings: [Condition], style: Style) -> List<Period> {
   require mornings.size == life.days.size + 1
 
   claim every period in result { happened(period, life, mornings, style) }
 
   nights = life.days.size
-  var periods = List<Period>()
-  for span in longest_runs_where(nights, at => mornings[at + 1].sag > mornings[at].sag) {
-    points = mornings[span.last + 1].sag - mornings[span.first].sag
-    periods.push(Period { span, influence: :sagged(points) })
-  }
-
+  var periods = copy sags(mornings).first_items(max_of_a_kind)
   for span in longest_runs_where(nights, at => mornings[at + 1].cracks > mornings[at].cracks) {
     periods.push(Period { span, influence: :cracked(span.size()) })
   }

@@ -36,7 +36,13 @@ pub fn full(wheel: WheelId, finished: FinishedWheel) -> Text {
     "Marks: {wording.marks(verdict.faults)}.",
     "What shaped it:",
   ]
-  story = periods.of(life, verdict.style).map(period => remark(period, life, verdict.style))
+  var story = periods.of(life, verdict.style).map(period => remark(period, life, verdict.style))
+  sags = periods.other_sags(life)
+  if not sags.is_empty() {
+    points = sags.sum(sag => sag.sag_points())
+    story.push("  Besides these, it sagged {wording.times(sags.size)} (-{points}).")
+  }
+
   (lines + story).join("\n")
 }
 

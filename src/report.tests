@@ -99,6 +99,21 @@ fn is_true(line: Str, life: Life, style: Style) -> Bool {
     or (last < life.days.size and truths_of_nights(life, style, first, last).has(what))
 }
 
+// `line` ends like "(-9)."
+fn cost_in(line: Str) -> Int {
+  (_, points) = line.trim_suffix(").").cut_text("(-")
+  points?.to_int() else panic("a sag has a cost")
+}
+
+// What could truly be said of the sags that these lines give no days for.
+fn truth_of_other_sags(lines: [Text], life: Life) -> Text {
+  named = lines.filter(line => line.contains("unturned"))
+  nights = List.filled_by(life.days.size, at => rewound(life, at + 1).sag > rewound(life, at).sag)
+  times = nights.chunks_by(has_sagged => has_sagged).count(run => run[0]) - named.size
+  points = life.condition().sag - named.sum(line => cost_in(line))
+  "Besides these, it sagged {in_words(times)} (-{points})."
+}
+
 // Some days on one shelf, with care on the first. A few of these make a long and varied life.
 type Nights = Int where 1 <= it <= 9
 data Spell { shelf: Shelf, nights: Nights, care: Care, arrival: Arrival? }
@@ -124,7 +139,9 @@ test "every remark in a report is true of the days that it names" (
   verdict = verdicts.Verdict { ..verdicts.at_market(life), style }
   lines = story(full(WheelId(1), FinishedWheel { owner: "ann", life, verdict }))
   expect spells.is_empty() or not lines.is_empty()
-  for line in lines { expect is_true(line, life, style) }
+  for line in lines {
+    expect is_true(line, life, style) or line == truth_of_other_sags(lines, life)
+  }
 }
 
 test "the judges and the diary tell air, board and brush apart, and date the washing" {
@@ -183,12 +200,6 @@ test "a report that names every sag speaks of no others" {
   report = report_on_sagging_wheel(17)
   expect report.contains("shape -10") and not report.contains("Besides")
   expect days_of_sags(report) == ["Day 4", "Day 8", "Day 12", "Day 16"]
-}
-
-// `line` ends like "(-9)."
-fn cost_in(line: Str) -> Int {
-  (_, points) = line.trim_suffix(").").cut_text("(-")
-  points?.to_int() else panic("a sag has a cost")
 }
 
 // The nights from each turn to the next.
