@@ -70,8 +70,14 @@ pub fn Life.condition(self) -> Condition {
 
   claim if @days.is_empty() { result.ripeness == 0 and result.moisture == freshest }
 
+  claim result == @mornings()[@days.size]
+
   var condition = fresh_wheel(@culture)
-  for day in @days { condition = condition.after(day) }
+  for at, day in @days {
+    invariant condition == @mornings()[at]
+
+    condition = condition.after(day)
+  }
 
   condition
 }

@@ -32,6 +32,8 @@ const spurt_nights = 5
 
 spec fn Span.is_within(self, count: Int) -> Bool { 0 <= @first <= @last < count }
 
+spec fn sag_points(periods: [Period]) -> Int { periods.sum(period => period.sag_points()) }
+
 spec fn brings(day: Day, mold: Mold, source: Source) -> Bool {
   any arrival in day.arrivals { arrival.source == source and arrival.spores.of(mold) > 0 }
 }
@@ -74,13 +76,20 @@ spec fn happened(period: Period, life: Life, mornings: [Condition], style: Style
       and has_lasted(mold, first, mornings)
     :spread(mold, from, to) =>
       before.rind.of(mold) == from < to == after.rind.of(mold) and has_lasted(mold, first, mornings)
-    :sagged(points) => points == after.sag - before.sag
-      and every at in first..last + 1 { mornings[at + 1].sag > mornings[at].sag }
+    :sagged(_) => is_sag(period, mornings)
     :cracked(times) => times == last - first + 1
       and every at in first..last + 1 { mornings[at + 1].cracks > mornings[at].cracks }
     :overripened => every at in first..last + 1 { mornings[at + 1].ripeness > style.ripeness }
     :washed(_) | :bored(_) => false
   }
+}
+
+spec fn is_sag(period: Period, mornings: [Condition]) -> Bool {
+  Span { first, last } = period.span
+  period.span.is_within(mornings.size - 1)
+    and period.influence is :sagged(points)
+    and points == mornings[last + 1].sag - mornings[first].sag
+    and every at in first..last + 1 { mornings[at + 1].sag > mornings[at].sag }
 }
 
 spec fn was_handled(period: Period, life: Life) -> Bool {
@@ -97,10 +106,14 @@ spec fn was_handled(period: Period, life: Life) -> Bool {
 pub fn of(life: Life, style: Style) -> List<Period> {
   claim every period in result { happened(period, life, life.mornings(), style) }
 
+  // The sags that are named and the others add up to the mark for shape.
+  claim sag_points(result) + sag_points(other_sags(life)) == grading.faults(life, style).shape
+
   mornings = life.mornings()
   var periods = stays(life.days, mornings)
   for mold in Mold.all {
     invariant every period in periods { happened(period, life, mornings, style) }
+    invariant sag_points(periods) == 0
 
     if mornings[life.days.size].rind.of(mold) < least_noticed_cover { continue }
 
@@ -120,14 +133,19 @@ pub fn of(life: Life, style: Style) -> List<Period> {
     if spurt(mornings, mold, bare else 0) is some(period) { periods.push(period) }
   }
 
-  periods += handling(life) + damage(life, mornings, style)
+  periods += handling(life) + sags(life).first_items(max_of_a_kind) + damage(life, mornings, style)
   periods.sorted_by(period => period.span.first)
 }
 
 // The sags that `of` leaves out.
 pub fn other_sags(life: Life) -> List<Period> {
-  all = sags(life.mornings())
+  all = sags(life)
   copy all[min(max_of_a_kind, all.size)..]
+}
+
+// The position after the first `count` of these spans.
+spec fn end_of(spans: [Span], count: Int) -> Int {
+  if count == 0 { 0 } else { spans[count - 1].last + 1 }
 }
 
 // Splits `0..count` into runs with the same key.
@@ -136,9 +154,14 @@ fn runs<K: Equal + Owned>(count: Int, key: fn(Int) -> K) -> List<Span> {
     span.is_within(count) and every at in span.first..span.last + 1 { key(at) == key(span.first) }
   }
 
+  // Each begins where the one before it ended, and the last ends at `count`.
+  claim every at, span in result { span.first == end_of(result, at) }
+  claim end_of(result, result.size) == max(count, 0)
+
   var spans = List<Span>(), first = 0
   for last in 0..count {
     invariant 0 <= first <= last
+    invariant first == end_of(spans, spans.size) and (last < count or first == last)
     invariant every at in first..min(last + 1, count) { key(at) == key(first) }
 
     if last + 1 < count and key(last + 1) == key(last) { continue }
@@ -183,6 +206,8 @@ fn span_where(count: Int, test: fn(Int) -> Bool) -> (Span, Int)? {
 }
 
 fn stays(days: [Day], mornings: [Condition]) -> List<Period> {
+  claim sag_points(result) == 0
+
   longest(runs(days.size, at => days[at].shelf)).map(span => {
     (before, after) = (mornings[span.first], mornings[span.last + 1])
     (lost, gained) = (before.moisture - after.moisture, after.ripeness - before.ripeness)
@@ -192,6 +217,8 @@ fn stays(days: [Day], mornings: [Condition]) -> List<Period> {
 
 // The last morning after day `since` on which a mold stopped showing.
 fn last_fading(mornings: [Condition], mold: Mold, since: Size) -> Size? {
+  claim if result is some(at) { since < at }
+
   for at in reverse since + 1..mornings.size {
     if mornings[at].rind.of(mold) < molds.visible_cover <= mornings[at - 1].rind.of(mold) {
       return at
@@ -248,6 +275,7 @@ fn spurt(mornings: [Condition], mold: Mold, since: Size) -> Period? {
 // A bore counts even on the wheel's last day, but a wash needs a night to work.
 fn handling(life: Life) -> List<Period> {
   claim every period in result { was_handled(period, life) }
+  claim sag_points(result) == 0
 
   cares = life.days.map(day => day.care) + [life.care_today]
   var periods = List<Period>()
@@ -263,23 +291,48 @@ fn handling(life: Life) -> List<Period> {
 }
 
 // Every sag, the longest first.
-fn sags(mornings: [Condition]) -> List<Period> {
+fn sags(life: Life) -> List<Period> {
+  claim every period in result { is_sag(period, life.mornings()) }
+  claim sag_points(result) == life.condition().sag
+
+  mornings = life.mornings()
+  prove every at in 0..life.days.size { mornings[at + 1].sag >= mornings[at].sag }
+  spans = runs(life.days.size, at => mornings[at + 1].sag > mornings[at].sag)
   var periods = List<Period>()
-  for span in runs(mornings.size - 1, at => mornings[at + 1].sag > mornings[at].sag) {
-    points = mornings[span.last + 1].sag - mornings[span.first].sag
-    if points > 0 { periods.push(Period { span, influence: :sagged(points) }) }
+  for done, span in spans {
+    invariant sag_points(periods) == mornings[end_of(spans, done)].sag
+
+    if mornings[span.first + 1].sag > mornings[span.first].sag {
+      points = mornings[span.last + 1].sag - mornings[span.first].sag
+      periods.push(Period { span, influence: :sagged(points) })
+    } else {
+      // A sag never heals, so the nights between sags change nothing.
+      prove every at in span.first..span.last + 1 { mornings[at + 1].sag == mornings[at].sag }
+      proof stays_level(mornings, span.first, span.last + 1)
+    }
   }
 
   periods.sorted_by(period => -period.span.size())
+}
+
+proof fn stays_level(mornings: [Condition], from: Int, to: Int) {
+  require 0 <= from <= to < mornings.size
+
+  claim if every at in from..to { mornings[at + 1].sag == mornings[at].sag } {
+    mornings[to].sag == mornings[from].sag
+  }
+
+  if from < to { stays_level(mornings, from, to - 1) }
 }
 
 fn damage(life: Life, mornings: [Condition], style: Style) -> List<Period> {
   require mornings.size == life.days.size + 1
 
   claim every period in result { happened(period, life, mornings, style) }
+  claim sag_points(result) == 0
 
   nights = life.days.size
-  var periods = copy sags(mornings).first_items(max_of_a_kind)
+  var periods = List<Period>()
   for span in longest_runs_where(nights, at => mornings[at + 1].cracks > mornings[at].cracks) {
     periods.push(Period { span, influence: :cracked(span.size()) })
   }
