@@ -49,3 +49,39 @@ test "washing feeds a red smear and holds back a white bloom" {
   rinds = cave.presences().map(presence => presence.condition.rind)
   expect rinds[0].red > 2 * rinds[1].red and 2 * rinds[2].white < rinds[3].white
 }
+
+test "a wheel is judged as the style that was promised, at the fair that was named" {
+  style = each(Style.all).name
+  (day, fair) = each((14, "Blossom Fair"), (21, "Miners' Fair"))
+  var cave = new_cave()
+  play(edit cave, "ann", ["make red c9"])
+  expect say(edit cave, "ann", "promise 1 {style} {day}")
+    == "#1 is promised as {style} to the {fair} on day {day}. It will be collected that morning."
+
+  pass_nights(edit cave, day - 1)
+  headline = say(edit cave, "ann", "look 1").lines()[0]
+  expect headline.contains(" as {style}: ") and headline.contains(" at the {fair}, ")
+}
+
+test "a promised wheel can be moved and swapped, and keeps its promise" {
+  var cave = new_cave()
+  play(edit cave, "ann", ["make red c9", "promise 1 harlequin 21"])
+  promised = say(edit cave, "ann", "look 1")
+  expect promised.starts_with("#1 is ann's, on C9.")
+  expect promised.ends_with("It's promised as harlequin to the Miners' Fair on day 21.")
+
+  expect say(edit cave, "ann", "move 1 c10") == "You carry #1 to C10."
+  expect say(edit cave, "ann", "look 1") == promised.replace("C9", "C10")
+
+  play(edit cave, "bo", ["make plain a1", "swap 2 1"])
+  play(edit cave, "ann", ["accept 1"])
+  expect say(edit cave, "ann", "look 1") == promised.replace("C9", "A1")
+}
+
+test "a sample is held against the style that's asked for, or else the one that was promised" {
+  (promised, asked) = (each(Style.all).name, each(Style.all).name)
+  var cave = new_cave()
+  play(edit cave, "ann", ["make red c9", "promise 1 {promised} 21"])
+  expect say(edit cave, "ann", "sample 1 {asked}").contains("\nAs {asked}, ")
+  expect say(edit cave, "ann", "sample 1").contains("\nAs {promised}, ")
+}
