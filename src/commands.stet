@@ -1,5 +1,6 @@
 // The commands that change the cave. Each edits a draft of the State, which is discarded if the
 // command is refused, and returns its reply.
+import ./command_rules
 import ./fairs
 import ./floor { Floor, Spot, WheelId }
 import ./grading
@@ -18,6 +19,40 @@ import ./wording
 
 pub fn run(edit state: State, maker: Name, command: Command) -> Text {
   spec before = old state
+
+  // A command is refused only for the reasons that the rules give.
+  claim succeeds == command_rules.is_allowed(before, maker, command)
+
+  // It acts on the wheel, style, day, shelf or offer that it names, and leaves every other promise,
+  // spot, board, offer and brush as it was.
+  claim if succeeds {
+    every wheel: WheelId {
+      state.promises.row(wheel) == command_rules.promise_after(before, command, wheel)
+    }
+  }
+
+  claim if succeeds {
+    every wheel: WheelId {
+      command_rules.is_spot_after(before, maker, command, wheel, state.floor.spots.get(wheel))
+    }
+  }
+
+  claim if succeeds {
+    every shelf: Shelf {
+      state.board(shelf) == command_rules.board_after(before, command, shelf)
+    }
+  }
+
+  claim if succeeds {
+    every offer in before.floor.offers {
+      state.floor.offers.has(offer) or command_rules.ends_offer(state, command, offer)
+    }
+  }
+
+  claim if succeeds and command is not :rinse | :wash(_) { state.has_same_brushes(before) }
+  claim if succeeds {
+    command_rules.has_other_effects(before, state, maker, command)
+  }
 
   // A record gets just the care that the command names, and a new one just its starter and its
   // date.

@@ -75,7 +75,7 @@ pub fn Floor.own_shelf(self, maker: Name, wheel: WheelId) -> Shelf {
   spot.shelf
 }
 
-spec fn Floor.is_free(self, shelf: Shelf) -> Bool {
+pub spec fn Floor.is_free(self, shelf: Shelf) -> Bool {
   every _, spot in @spots { spot.shelf != shelf }
 }
 

@@ -172,6 +172,8 @@ pub fn State.add_wheel(edit self, owner: Name, shelf: Shelf, life: Life) -> Whee
   wheel
 }
 
+pub spec fn State.is_next_wheel(self, wheel: WheelId) -> Bool { Int(wheel) == @wheels_made + 1 }
+
 pub fn State.life(self, wheel: WheelId) -> Life {
   @lives.get(wheel) else panic("a wheel that's on a shelf has a record")
 }

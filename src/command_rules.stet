@@ -1,0 +1,112 @@
+// When a command has to be carried out, and what it then does. `commands.run` is proved to agree.
+import ./fairs { Promise }
+import ./floor { Offer, Spot, WheelId }
+import ./layout { Shelf }
+import ./makers { Name }
+import ./molds { Molds }
+import ./protocol { Command }
+import ./state { State }
+
+pub spec fn is_allowed(cave: State, maker: Name, command: Command) -> Bool {
+  match command {
+    :make(_, shelf) => cave.floor.is_free(shelf)
+      and cave.makers.row(maker) is some(member)
+      and cave.floor.wheels_of(maker).size < if member.coins < 0 { 1 } else { 4 }
+    :turn(wheel) =>
+      owns(cave, maker, wheel) and cave.lives.row(wheel)?.care_today.is_turned == false
+    :wash(wheel) => owns(cave, maker, wheel) and cave.lives.row(wheel)?.care_today.wash is none
+    :sample(wheel, _) | :scrub(wheel) => owns(cave, maker, wheel)
+    :rinse => true
+    :move(wheel, shelf) => owns(cave, maker, wheel) and cave.floor.is_free(shelf)
+    :swap(mine, theirs) =>
+      owns(cave, maker, mine) and cave.floor.spots.has(theirs) and not owns(cave, maker, theirs)
+    :accept(id) => any offer in cave.floor.offers {
+      offer.id == id and offer.to.spot.owner == maker
+    }
+    :decline(id) => any offer in cave.floor.offers {
+      offer.id == id and (offer.from.spot.owner == maker or offer.to.spot.owner == maker)
+    }
+    :promise(wheel, _, day) => owns(cave, maker, wheel)
+      and cave.promises.row(wheel) is none
+      and cave.lives.row(wheel) is some(life)
+      and day % 7 == 0
+      and cave.today + 3 <= day <= life.made_on + 60
+    :sell(wheel) => owns(cave, maker, wheel)
+      and cave.promises.row(wheel) is none
+      and cave.lives.row(wheel) is some(life)
+      and life.days.size > 0
+  }
+}
+
+spec fn owns(cave: State, maker: Name, wheel: WheelId) -> Bool {
+  cave.floor.spots.get(wheel)?.owner == maker
+}
+
+pub spec fn promise_after(before: State, command: Command, wheel: WheelId) -> Promise? {
+  if command is :promise(named, style, fair_day) and named == wheel {
+    return Promise { style, fair_day, given_on: before.today }
+  }
+
+  before.promises.row(wheel)
+}
+
+// Whether `wheel` should be at `now`, which is none if it isn't in the cave.
+pub spec fn is_spot_after(
+  before: State,
+  maker: Name,
+  command: Command,
+  wheel: WheelId,
+  now: Spot?,
+) -> Bool {
+  was = before.floor.spots.get(wheel)
+  match command {
+    :make(_, shelf) if before.is_next_wheel(wheel) => now == Spot { owner: maker, shelf }
+    :move(named, shelf) if named == wheel => now == Spot { owner: maker, shelf }
+    :sell(named) if named == wheel => now is none
+    :accept(id) => any offer in before.floor.offers {
+      offer.id == id and now == (swapped_spot(offer, wheel) else was)
+    }
+    else => now == was
+  }
+}
+
+spec fn swapped_spot(offer: Offer, wheel: WheelId) -> Spot? {
+  if wheel == offer.from.wheel {
+    return Spot { ..offer.from.spot, shelf: offer.to.spot.shelf }
+  }
+
+  if wheel == offer.to.wheel {
+    return Spot { ..offer.to.spot, shelf: offer.from.spot.shelf }
+  }
+
+  none
+}
+
+pub spec fn board_after(before: State, command: Command, shelf: Shelf) -> Molds {
+  is_scrubbed = command is :scrub(wheel) and before.floor.spots.get(wheel)?.shelf == shelf
+  if is_scrubbed { Molds {} } else { before.board(shelf) }
+}
+
+// Whether the command calls this offer off, replaces it, or takes one of its wheels from its shelf.
+pub spec fn ends_offer(after: State, command: Command, offer: Offer) -> Bool {
+  command == :decline(offer.id)
+    or (command is :swap(mine, _) and mine == offer.from.wheel)
+    or after.floor.spots.get(offer.from.wheel) != offer.from.spot
+    or after.floor.spots.get(offer.to.wheel) != offer.to.spot
+}
+
+// What a command leaves behind, besides care, promises, spots and boards.
+pub spec fn has_other_effects(before: State, after: State, maker: Name, command: Command) -> Bool {
+  match command {
+    :rinse => after.makers.row(maker)?.brush == Molds {}
+    :swap(mine, theirs) => any offer in after.floor.offers {
+      offer.from.wheel == mine and offer.to.wheel == theirs
+    }
+    :decline(id) => every offer in after.floor.offers { offer.id != id }
+    :sell(wheel) => after.finished.row(wheel) is some(sold)
+      and before.lives.row(wheel) == sold.life
+      and sold.owner == maker
+      and sold.verdict.outlet is :market
+    else => true
+  }
+}
