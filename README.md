@@ -45,13 +45,15 @@ A reply ends with an empty line, and a refusal begins with `No:`. A line that be
   - A wash leaves only what was on its owner's brush, and a brush gains only what's on the rind that it washes.
   - A board gains only what's on the rind that lay on it overnight. Only the damp corners' boards begin with mold.
 - **Your own wheels.** Another member's command can't change your purse or your brush, or a wheel of yours, its promise or its board, except to move it by accepting your offer. A night moves no wheel to another shelf, and no wheel ever changes hands.
+- **Commands.** A command is refused exactly when the rules in src/command_rules.stet say so. A promise, for one, stops only a sale or a second promise. Otherwise it acts on the wheel, shelf, style, day or offer that it names, and leaves every other promise, board and wheel's place as it was. Only a wash or a rinse changes a brush, and no command ends an offer unless it declines or replaces it, or takes one of its wheels from its shelf.
+- **Verdicts in your news.** No command removes or changes a verdict's notice. A new notice can push out only one of the same member's, and of the same kind.
 - **Shelves.** Each wheel in the cave has one shelf, and no shelf holds two. Its owner can move it to any free shelf, and that moves no other wheel.
 - **Swaps.** A swap happens exactly when one wheel's owner accepts an open offer, which only the other's owner can have made. The two wheels trade the shelves that the offer named, and keep their owners. No other wheel moves, and the offer can't be used again.
-- **The judges' periods.** Each one that they find is true of the record. A stay, a sag, a cracking or an overripening holds on every day of its period, and a spread has the cover at its two ends. A washing or a sampling runs from the first time to the last, and has the right count, though a wash on the day of a sale isn't counted. A mold came from the source that's named on the period's first and last days, and some of that mold was on the rind from then to the end.
+- **The judges' periods.** Each one that they find is true of the record. A stay, a sag, a cracking or an overripening holds on every day of its period, and a spread has the cover at its two ends. A washing or a sampling runs from the first time to the last, and has the right count, though a wash on the day of a sale isn't counted. A mold came from the source that's named on the period's first and last days, and some of that mold was on the rind from then to the end. The points of the sags that they name, and of those that they only count, add up to the record's mark for shape.
 - **Fairs and prices.** A promise is valid exactly when it names a fair that's at least three days off and within the wheel's lifetime. A fair's verdict grades the wheel as the promised style, whatever the other entries scored. A prize and a market price are worked out as NOTES.md says, and other things being equal, a higher score never earns a smaller prize.
 - A wheel that hasn't spent a night in the cave scores nothing, and along each row the bare air gets damper, and no colder, toward the back.
 
-The proofs begin once a line has been read as a command from a member, and end before an answer is put into words. They say nothing of a call that panics, and they take the store's word for what it does with rows. They limit what a command can touch, where mold can come from and what the judges can say. But they would also hold if every command were refused, no mold spread and the judges said nothing.
+The proofs begin once a line has been read as a command from a member, and end before an answer is put into words. They say nothing of a call that panics, and they take the store's word for what it does with rows. They limit where mold can come from and what the judges can say. But they would also hold if no mold spread, no notice was sent and the judges spoke only of sags.
 
 ## What's checked as it runs
 
@@ -67,10 +69,11 @@ That no real command or night is refused by these is only tested. A night that w
 ## What's only tested
 
 - That a line is read as the right command, and acts as the member who signed in.
-- That a command does what it asks. The rules for a move, a swap and a promise are proved, but not that each command applies its rule to the wheel, shelf, style and day that it names.
+- That a command's reply says what it did, that a sample is held against the right style, and that a member's wheels are counted rightly for the limit on shelves.
 - That a night sends a wheel to market only once it's 60 days old.
-- That the judges' report puts each period into true words and dates, mentions sagging or cracks if there were any, and picks the main source of each mold that shows.
+- That the judges' report puts each period into true words and dates, gives the count and cost of the other sags, mentions cracks if there were any, and picks the right sources for each mold.
 - The climate, that molds do spread and how they grow, the marks, the ribbons, and that each style's recipe works.
 - That no reply depends on a password's hash, and that no password is logged or sent back. The compiler also lets only the sign-in code ask for a hash.
-- Signing in, the limits on joins and offers, news, and players who act at once.
+- That `news` has a member's latest 20 verdicts and 20 other notices, in order, and that each notice has the right kind, even one from an older cave.
+- Signing in, the limits on joins and offers, and players who act at once.
 - That a confirmed change survives a crash or a power loss. A swap, a sale, and a night with its rent, fair and prize each go through a simulated failure at every step of their saves.
