@@ -91,8 +91,7 @@ pub spec fn board_after(before: State, command: Command, shelf: Shelf) -> Molds 
 pub spec fn ends_offer(after: State, command: Command, offer: Offer) -> Bool {
   command == :decline(offer.id)
     or (command is :swap(mine, _) and mine == offer.from.wheel)
-    or after.floor.spots.get(offer.from.wheel) != offer.from.spot
-    or after.floor.spots.get(offer.to.wheel) != offer.to.spot
+    or after.floor.has_lapsed(offer)
 }
 
 // What a command leaves behind, besides care, promises, spots and boards.

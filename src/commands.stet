@@ -11,6 +11,7 @@ import ./molds { Mold, Molds }
 import ./protocol { Command }
 import ./refusal { Refusal }
 import ./report
+import ./sources
 import ./spread
 import ./state { State }
 import ./styles { Style }
@@ -102,6 +103,24 @@ pub fn run(edit state: State, maker: Name, command: Command) -> Text {
     every offer in state.floor.offers {
       before.floor.offers.has(offer)
         or (offer.from.spot.owner == maker and command == :swap(offer.from.wheel, offer.to.wheel))
+    }
+  }
+
+  // A sale gives the record's grade, a brush gains only what's on the rind that it washes, and a
+  // record changes only while its wheel is on a shelf. The proofs of `State.rules` need these.
+  claim if succeeds { state.has_only_true_grades(before) }
+  claim if succeeds and command is :wash(wheel) {
+    before.lives.row(wheel) is some(life)
+      and before.makers.row(maker) is some(was)
+      and state.makers.row(maker) is some(now)
+      and sources.comes_from(now.brush, was.brush, life.condition().rind)
+  }
+
+  claim if succeeds {
+    every wheel: WheelId {
+      if before.lives.row(wheel) is not none and not before.floor.spots.has(wheel) {
+        identical(state.lives.row(wheel), before.lives.row(wheel))
+      }
     }
   }
 

@@ -89,6 +89,14 @@ spec fn Floor.has_no_new_offers(self, before: Floor) -> Bool {
   every offer in @offers { before.offers.has(offer) }
 }
 
+pub spec fn Floor.has_lapsed(self, offer: Offer) -> Bool {
+  @spots.get(offer.from.wheel) != offer.from.spot or @spots.get(offer.to.wheel) != offer.to.spot
+}
+
+spec fn Floor.drops_only_lapsed_offers(self, before: Floor) -> Bool {
+  every offer in before.offers { @offers.has(offer) or @has_lapsed(offer) }
+}
+
 pub fn Floor.place(edit self, maker: Name, wheel: WheelId, shelf: Shelf) {
   require not @spots.has(wheel)
 
@@ -108,6 +116,7 @@ pub fn Floor.move(edit self, maker: Name, wheel: WheelId, shelf: Shelf) {
   claim if fails { identical(self, old self) }
   claim @differs_only_at(old self, wheel)
   claim @has_no_new_offers(old self)
+  claim @drops_only_lapsed_offers(old self)
 
   _ = @own_shelf(maker, wheel)
   if @wheel_on(shelf) is not none { fail Refusal.shelf_taken }
@@ -122,6 +131,7 @@ pub fn Floor.remove(edit self, wheel: WheelId) -> Name {
   claim not @spots.has(wheel)
   claim @differs_only_at(old self, wheel)
   claim @has_no_new_offers(old self)
+  claim @drops_only_lapsed_offers(old self)
 
   spot = @spot_of(wheel)
   @offers.retain(offer => not offer.involves(wheel))
@@ -191,6 +201,7 @@ pub fn Floor.accept(edit self, maker: Name, id: OfferId) -> Offer {
   }
 
   claim if succeeds { not @offers.has(result) }
+  claim @drops_only_lapsed_offers(old self)
   claim @has_no_new_offers(old self)
   claim if fails { identical(self, old self) }
 

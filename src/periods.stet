@@ -107,7 +107,9 @@ pub fn of(life: Life, style: Style) -> List<Period> {
   claim every period in result { happened(period, life, life.mornings(), style) }
 
   // The sags that are named and the others add up to the mark for shape.
-  claim sag_points(result) + sag_points(other_sags(life)) == grading.faults(life, style).shape
+  claim if grading.faults(life, style) returns faults {
+    sag_points(result) + sag_points(other_sags(life)) == faults.shape
+  }
 
   mornings = life.mornings()
   var periods = stays(life.days, mornings)
@@ -133,12 +135,17 @@ pub fn of(life: Life, style: Style) -> List<Period> {
     if spurt(mornings, mold, bare else 0) is some(period) { periods.push(period) }
   }
 
-  periods += handling(life) + sags(life).first_items(max_of_a_kind) + damage(life, mornings, style)
+  named_sags = sags(life).first_items(max_of_a_kind)
+  periods += handling(life) + named_sags + damage(life, mornings, style)
+  prove sag_points(periods) == sag_points(named_sags)
   periods.sorted_by(period => period.span.first)
 }
 
 // The sags that `of` leaves out.
 pub fn other_sags(life: Life) -> List<Period> {
+  claim sag_points(sags(life).first_items(max_of_a_kind)) + sag_points(result)
+    == life.condition().sag
+
   all = sags(life)
   copy all[min(max_of_a_kind, all.size)..]
 }
