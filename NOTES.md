@@ -1,14 +1,15 @@
 # Notes
 
 ## Rules that must always hold
-1. My cheese's grade follows from its recorded conditions and care. Whose it is makes no difference.
+1. My cheese's grade follows from its recorded conditions and care. Whose it is makes no difference, and the same care with the same spores earns the same grade, whoever gave it.
 2. Mold reaches my wheel only from a real source: its own starter culture, a neighbor's rind, the board under it, or a brush that picked it up.
-3. Nobody moves, handles or sells my wheel but me, and it's swapped only on terms that I agreed to.
+3. Nobody moves or sells my wheel but me, and it's swapped only on terms that I agreed to. Nobody else handles it except by the chores, and on the days, that I allowed, and its record truly says who did each one.
 4. Every wheel in the cave is on exactly one shelf, and no shelf holds two.
 5. What the judges say about my wheel really happened, on the days that they name, and the points that they give for sags add up to my mark for shape.
 6. A wheel that I promised is judged at that fair, as that style, and I'm paid for a wheel only once.
-7. Whatever the server has confirmed is still there after a crash.
+7. Whatever the server has confirmed is still there after a crash, and a saved cave opens with its grades and diaries unchanged.
 8. Nothing that another member does can push a verdict out of my `news`.
+9. A fee only moves coins from owner to tender, at the rate that I set, for a chore really done, and at most once a day for a wheel.
 
 ## Other rules
 - Anyone may join, with no invitation, and nothing ties an account to a person. The cave is for a group whose members trust each other.
@@ -17,14 +18,22 @@
 - Days pass whenever the server runs, for absent players too. However long it's stopped, only one night passes.
 - Dawn comes at each multiple of `--day` on the UTC clock, so the first day after a start may be short.
 - A member starts with 100 coins. Milk costs 10, and each wheel's shelf costs 1 a night. A member may keep four wheels, and may go into debt, but while in debt can make a wheel only if they have none.
-- Anyone may look at any wheel, shelf or diary. Only its owner may turn, wash, sample, move, promise or sell a wheel, or scrub the board under it.
-- A wheel can be turned once and washed once a day, and both take effect overnight. Only the shelf that it spends the night on counts.
+- Anyone may look at any wheel, shelf or diary. Only its owner may sample, move, promise, entrust or sell a wheel, or scrub the board under it. Only its owner or its tender may turn or wash it.
+- A wheel can be turned once and washed once a day, whoever does it, and both take effect overnight. Only the shelf that it spends the night on counts.
 - A soft wheel sags from its fourth night without a turn, and a young one cracks in air under 80% humidity. Neither heals.
 - Each day of sampling makes one bore. The first two are free, and each later one costs 3 points. A bore or a crack helps blue to grow.
 - Air carries mold and moisture to the four shelves beside a wheel. It carries most mold toward the back.
 - Mold on a board fades, except in the damp corners (A11, A12, F11 and F12), whose boards begin with wild grey. Each member has their own brush, which keeps its mold until it's rinsed.
 - A swap trades shelves, and not owners.
 - A wheel has one offer out at a time. Either side may decline it, and it lapses, with no notice, if either wheel leaves its shelf. Promised wheels can be moved and swapped.
+- A wheel has one tender, who isn't asked first, and new terms replace the old. A member may tend any number of wheels. The owner keeps every right to the wheel, its rent and its prize.
+- `entrust` is refused for the wheel, then the name, then the day, then the fee. As with `swap`, a spent limit on offers comes before them all.
+- Terms end, with no notice, at the dawn after their last day or when the wheel leaves the cave. They outlast moves, swaps and promises.
+- A tender gets the terms as a notice. The other party of a release is told of it, and so is a tender who's replaced by someone else. Chores send no notice.
+- The day's first chore on a wheel by anyone but its owner earns the fee at once, even if that puts the owner in debt. Later ones that day earn nothing, even under new terms or for a new tender, and even if the first one's fee was 0.
+- A tender who may only turn a wheel is told so when they try to wash it, even if it's been washed that day.
+- The diary names the tender who did a chore, and whose brush left mold, even after the terms end. The judges count each member's brush as a separate source.
+- `look` at a wheel or its shelf ends with its terms. `status` ends with those that concern the member, by wheel number, and tells a tender when a turn is due. So does the dawn reminder, which still goes to the owner too.
 - There's a fair at dawn on every seventh day, and entries close three days before. A promise can't be changed, and the wheel can't be sold meanwhile.
 - A score of 90 wins gold, 75 silver and 50 bronze. A ribbon pays 1.5 times the market price, or double for the featured style, and a coin for each day's notice. The top ribbon is best in show, for 30 more, and every wheel in a tie gets that in full. Without a ribbon, a wheel earns nothing.
 - The judges trace each mold that covers at least 1.2% of a finished wheel. A mold shows when it covers at least 5%.
@@ -34,4 +43,4 @@
 - The judges name only a wheel's four longest stays, sags and spells of cracking. If there were other sags, the report ends with their count and cost.
 - The market pays a style's value times the score, for whichever style pays best. A wheel can be sold after one night, and is sold for its owner after 60.
 - A member keeps their latest 20 verdict notices (from a fair, or the sale at 60 days), and their latest 20 other notices besides. `news` shows them in one list, in the order they were sent.
-- The cave has room for 10,000 members, and keeps 5,000 finished wheels. One address may join 100 times at once and then 30 times an hour, and a member may make 20 offers at once and then 6 a minute. A try that's refused doesn't count.
+- The cave has room for 10,000 members, and keeps 5,000 finished wheels. One address may join 100 times at once and then 30 times an hour, and a member may make 20 offers at once and then 6 a minute. Entrusting counts as an offer. A try that's refused doesn't count.
