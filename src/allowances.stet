@@ -10,7 +10,7 @@ pub const joins = Allowance {
   when_spent: :too_many_joins,
 }
 
-// Each offer puts a notice on another member's screen.
+// Each offer of a swap, and each entrusting, puts a notice on another member's screen.
 pub const offers = Allowance {
   pace: rate.Rate { name: "offers", n: 6, per: 1m, burst: 20 },
   when_spent: :too_many_offers,

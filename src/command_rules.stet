@@ -35,6 +35,12 @@ pub spec fn is_allowed(cave: State, maker: Name, command: Command) -> Bool {
       and cave.promises.row(wheel) is none
       and cave.lives.row(wheel) is some(life)
       and life.days.size > 0
+    :entrust(wheel, name, last_day, fee, _) => owns(cave, maker, wheel)
+      and Name.of(name) is some(tender)
+      and tender != maker
+      and cave.makers.row(tender) is not none
+      and cave.today <= last_day <= cave.today + 60
+      and 0 <= fee <= 10
   }
 }
 

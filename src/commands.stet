@@ -15,6 +15,7 @@ import ./sources
 import ./spread
 import ./state { State }
 import ./styles { Style }
+import ./tending { Terms }
 import ./verdicts
 import ./wording
 
@@ -176,6 +177,11 @@ pub fn run(edit state: State, maker: Name, command: Command) -> Text {
       "#{wheel} is {wording.promise(promise)}. It will be collected that morning."
     }
     :sell(wheel) => sell(edit state, maker, wheel)
+    :entrust(wheel, name, last_day, fee, may_wash) => {
+      _ = state.floor.own_shelf(maker, wheel)
+      tender = other_member(state, maker, name)
+      entrust(edit state, maker, wheel, tending.terms(tender, last_day, fee, may_wash, state.today))
+    }
   }
 }
 
@@ -265,4 +271,21 @@ fn sell(edit state: State, maker: Name, wheel: WheelId) -> Text {
   if state.promises.has(wheel) { fail Refusal.promised }
   if life.days.is_empty() { fail Refusal.too_fresh }
   report.full(wheel, state.finish(wheel, verdicts.at_market(life)))
+}
+
+fn other_member(state: State, maker: Name, typed_name: Str) -> Name {
+  name = Name.of(typed_name) else fail Refusal.no_such_tender
+  if name == maker or not state.makers.has(name) { fail Refusal.no_such_tender }
+  name
+}
+
+fn entrust(edit state: State, owner: Name, wheel: WheelId, terms: Terms) -> Text {
+  if state.terms(wheel) is some(earlier) and earlier.tender != terms.tender {
+    state.tell(earlier.tender, :other, wording.end_of_terms(owner, wheel, earlier))
+  }
+
+  state.set_terms(wheel, terms)
+  text = wording.terms(owner, wheel, terms)
+  state.tell(terms.tender, :other, text)
+  text
 }

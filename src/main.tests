@@ -307,6 +307,23 @@ test "a member can't flood another with offers" {
   })
 }
 
+test "entrusting shares the limit on offers, and doesn't count if it's refused" {
+  with_server(() => {
+    join(["ann", "bo"])
+    _ = send("ann", "make white a1")
+    _ = send("bo", "make blue f12")
+    for _ in 0..10 {
+      expect send("bo", "entrust 2 ann 5 11") == "No: a fee is 0 to 10 coins."
+      expect send("bo", "entrust 2 ann 5 1").starts_with("ann may turn")
+      expect send("bo", "swap 2 1").starts_with("Offer")
+    }
+
+    for line in ["entrust 2 ann 5 1", "swap 2 1"] {
+      expect send("bo", line) == "No: you've made a lot of offers. Wait a minute."
+    }
+  })
+}
+
 test "offers don't push a verdict out of the news, before or after a restart" {
   verdict: List<Text> = [
     "Day 14: #1 scored 76 as bloomy: silver and best in show at the Blossom Fair, for 119 coins. See `look 1`.",

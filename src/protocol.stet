@@ -6,30 +6,31 @@ import ./molds { Mold }
 import ./refusal { Refusal }
 import ./styles { Style }
 
-table Verb  | arguments: Str    | purpose: Str {
-  status    | ""                | "see your purse, your wheels and what they need"
-  map       | ""                | "see who is on which shelf"
-  look      | "WHEEL or SHELF"  | "look at any shelf or wheel, even a finished one"
-  diary     | "WHEEL"           | "read a wheel's record, day by day"
-  styles    | ""                | "see what the judges want, and how to get it"
-  make      | "CULTURE SHELF"   | "press a wheel: white, blue, red, grey or plain"
-  turn      | "WHEEL"           | "turn your wheel, at least every third day"
-  wash      | "WHEEL"           | "brush your wheel with brine: feeds red, checks other molds"
-  sample    | "WHEEL [STYLE]"   | "taste your wheel (a third bore and later ones cost points)"
-  rinse     | ""                | "clean your brush, which carries mold between wheels"
-  scrub     | "WHEEL"           | "clean the board under your wheel"
-  move      | "WHEEL SHELF"     | "carry your wheel to a free shelf"
-  swap      | "MINE THEIRS"     | "offer to trade shelves with another member's wheel"
-  offers    | ""                | "list your open offers"
-  accept    | "OFFER"           | "agree to a swap"
-  decline   | "OFFER"           | "turn an offer down, or take yours back"
-  fairs     | ""                | "see the coming fairs, and their entries"
-  promise   | "WHEEL STYLE DAY" | "enter your wheel in the fair on that day, for good"
-  sell      | "WHEEL"           | "take your wheel to market, as whichever style pays best"
-  news      | ""                | "read your latest notices again"
-  standings | ""                | "see the richest members"
-  help      | ""                | "list these commands"
-  quit      | ""                | "leave (your wheels go on aging)"
+table Verb  | arguments: Str              | purpose: Str {
+  status    | ""                          | "see your purse, your wheels and what they need"
+  map       | ""                          | "see who is on which shelf"
+  look      | "WHEEL or SHELF"            | "look at any shelf or wheel, even a finished one"
+  diary     | "WHEEL"                     | "read a wheel's record, day by day"
+  styles    | ""                          | "see what the judges want, and how to get it"
+  make      | "CULTURE SHELF"             | "press a wheel: white, blue, red, grey or plain"
+  turn      | "WHEEL"                     | "turn your wheel, at least every third day"
+  wash      | "WHEEL"                     | "brush your wheel with brine: feeds red, checks other molds"
+  sample    | "WHEEL [STYLE]"             | "taste your wheel (a third bore and later ones cost points)"
+  rinse     | ""                          | "clean your brush, which carries mold between wheels"
+  scrub     | "WHEEL"                     | "clean the board under your wheel"
+  move      | "WHEEL SHELF"               | "carry your wheel to a free shelf"
+  swap      | "MINE THEIRS"               | "offer to trade shelves with another member's wheel"
+  offers    | ""                          | "list your open offers"
+  accept    | "OFFER"                     | "agree to a swap"
+  decline   | "OFFER"                     | "turn an offer down, or take yours back"
+  entrust   | "WHEEL NAME DAY FEE [wash]" | "let NAME turn (and wash) it through DAY, for FEE coins a day"
+  fairs     | ""                          | "see the coming fairs, and their entries"
+  promise   | "WHEEL STYLE DAY"           | "enter your wheel in the fair on that day, for good"
+  sell      | "WHEEL"                     | "take your wheel to market, as whichever style pays best"
+  news      | ""                          | "read your latest notices again"
+  standings | ""                          | "see the richest members"
+  help      | ""                          | "list these commands"
+  quit      | ""                          | "leave (your wheels go on aging)"
 }
 
 pub type Query =
@@ -58,6 +59,7 @@ pub type Command =
   | decline(OfferId)
   | promise(wheel: WheelId, style: Style, fair_day: Int)
   | sell(WheelId)
+  | entrust(wheel: WheelId, name: Text, last_day: Int, fee: Int, may_wash: Bool)
 
 pub type Request = query(Query) | command(Command) | quit
 
@@ -96,6 +98,10 @@ fn parse_arguments(verb: Verb, words: [Str]) -> Request? {
     (:offers, []) => :query(:offers)
     (:accept, [offer]) => :command(:accept(OfferId(try offer.to_int())))
     (:decline, [offer]) => :command(:decline(OfferId(try offer.to_int())))
+    (:entrust, [wheel, name, day, fee]) | (:entrust, [wheel, name, day, fee, "wash"]) => {
+      may_wash = words.size == 5
+      :command(:entrust(try parse_wheel(wheel), name, try day.to_int(), try fee.to_int(), may_wash))
+    }
     (:fairs, []) => :query(:fairs)
     (:promise, [wheel, style, day]) => {
       :command(:promise(try parse_wheel(wheel), try Style.from_name(style), try day.to_int()))

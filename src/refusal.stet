@@ -1,6 +1,7 @@
 // Why a command was turned down. A refused command changes nothing.
 import ./makers
 import ./styles { Style }
+import ./tending
 
 pub type Refusal =
   | unknown_command  // The first word isn't a command.
@@ -25,6 +26,9 @@ pub type Refusal =
   | both_are_yours
   | no_such_offer
   | too_many_offers
+  | no_such_tender
+  | bad_last_day
+  | bad_fee
 
 pub fn Refusal.explanation(self) -> Text {
   match self {
@@ -50,6 +54,9 @@ pub fn Refusal.explanation(self) -> Text {
     :both_are_yours => "both wheels are yours. Use `move`."
     :too_many_offers => "you've made a lot of offers. Wait a minute."
     :no_such_offer => "no such offer is open to you. One lapses when either wheel moves."
+    :no_such_tender => "there's no other member of that name."
+    :bad_last_day => "the last day must be from today to {tending.max_days_ahead} days ahead."
+    :bad_fee => "a fee is 0 to {tending.max_fee} coins."
   }
 }
 

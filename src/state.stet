@@ -14,6 +14,7 @@ import ./molds { Molds }
 import ./refusal { Refusal }
 import ./sources { comes_from }
 import ./spread
+import ./tending { Terms }
 import ./verdicts { FinishedWheel, Verdict }
 
 const max_makers = 10_000
@@ -35,6 +36,8 @@ pub type State {
   pub readonly lives: store.Table<WheelId, Life> = store.Table(),
   pub readonly promises: store.Table<WheelId, Promise> = store.Table(),
   pub readonly finished: store.Table<WheelId, FinishedWheel> = store.Table(),
+  // Each wheel's latest terms. They may have run out, so other modules have to ask `terms`.
+  arrangements: store.Table<WheelId, Terms> = store.Table(),
 }
 
 pub State is store.Tables
@@ -248,6 +251,7 @@ pub fn State.finish(edit self, wheel: WheelId, verdict: Verdict) -> FinishedWhee
   finished = FinishedWheel { owner, life: @life(wheel), verdict }
   @lives.remove(wheel)
   @promises.remove(wheel)
+  @end_terms(wheel)
   if @finished.size() >= max_finished_wheels {
     for oldest in @finished.all().limit(1).keys() { @finished.remove(oldest) }
   }
@@ -269,3 +273,15 @@ pub fn State.entries_for(self, fair_day: Int) -> List<(WheelId, Promise)> {
 
   @promises.all().to_list().filter(((_, promise)) => promise.fair_day == fair_day)
 }
+
+// ## Tending
+
+// The terms on which a wheel is tended today.
+pub fn State.terms(self, wheel: WheelId) -> Terms? {
+  terms = try @arrangements.get(wheel)
+  if @today <= terms.last_day { terms } else { none }
+}
+
+pub fn State.set_terms(edit self, wheel: WheelId, terms: Terms) { @arrangements.put(wheel, terms) }
+
+pub fn State.end_terms(edit self, wheel: WheelId) { @arrangements.remove(wheel) }

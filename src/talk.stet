@@ -117,7 +117,7 @@ fn enter(connection: listener.Connection, words: [Str]) -> Name {
 fn respond(maker: Name, line: Str) -> Text? {
   match protocol.parse(line) {
     :query(query) => views.show(database.state(), maker, query)
-    :command(command) if command is :swap(_, _) =>
+    :command(command) if command is :swap(_, _) | :entrust(_, _, _, _, _) =>
       allowances.offers.spend(maker, () => carry_out(maker, command))
     :command(command) => carry_out(maker, command)
     :quit => none

@@ -123,6 +123,7 @@ fn look_at_wheel(state: State, wheel: WheelId) -> Text {
   ]
   if state.promises.get(wheel) is some(promise) { lines.push("It's {wording.promise(promise)}.") }
   if life.wants_turning() { lines.push("It wants turning today.") }
+  if state.terms(wheel) is some(terms) { lines.push(wording.terms(spot.owner, wheel, terms)) }
   lines.join("\n")
 }
 

@@ -1,11 +1,13 @@
 // Phrases that several replies share.
 import ./fairs { Promise }
-import ./floor { Offer, Side }
+import ./floor { Offer, Side, WheelId }
 import ./grading { Faults }
 import ./layout { Shelf }
 import ./life { Condition }
+import ./makers { Name }
 import ./molds { Mold, Molds }
 import ./styles { Style }
+import ./tending { Terms }
 
 // Joins items as in "a, b and c".
 pub fn listed(items: [Text]) -> Text {
@@ -124,4 +126,14 @@ pub fn marks(faults: Faults) -> Text {
 
 pub fn promise(promise: Promise) -> Text {
   "promised as {promise.style.name} to the {fairs.title(promise.fair_day)} on day {promise.fair_day}"
+}
+
+pub fn terms(owner: Name, wheel: WheelId, terms: Terms) -> Text {
+  chores = if terms.may_wash { "turn and wash" } else { "turn" }
+  fee = terms.fee.with_noun("coin", "coins")
+  "{terms.tender} may {chores} {owner}'s #{wheel} through day {terms.last_day}, for {fee} a day."
+}
+
+pub fn end_of_terms(owner: Name, wheel: WheelId, ended: Terms) -> Text {
+  "{ended.tender} no longer tends {owner}'s #{wheel}."
 }

@@ -1,0 +1,86 @@
+import ./play { new_cave, pass_nights, play, say }
+import ./state { State }
+
+// The reply as a member reads it, even if it's a refusal.
+fn reply(edit cave: State, maker: Name, line: Str) -> Text {
+  say(edit cave, maker, line) catch refusal { "No: {refusal.explanation()}" }
+}
+
+fn last_line(edit cave: State, maker: Name, line: Str) -> Text {
+  say(edit cave, maker, line).lines().last() else ""
+}
+
+const not_yours = "No: that wheel isn't yours."
+const no_news = "There's no news for you."
+
+test "the terms are the reply and the tender's notice, and anyone can look at them" {
+  terms = "bo may turn ann's #1 through day 13, for 2 coins a day."
+  var cave = new_cave()
+  play(edit cave, "ann", ["make white c6", "promise 1 bloomy 14"])
+  expect say(edit cave, "ann", "entrust 1 bo 13 2") == terms
+  expect say(edit cave, "bo", "news") == "Day 1: {terms}"
+  expect say(edit cave, "ann", "news") == no_news
+
+  pass_nights(edit cave, each(0, 3))
+  expect last_line(edit cave, "cy", each("look 1", "look c6")) == terms
+}
+
+test "entrusting is refused for the wheel, the name, the day and the fee, in that order" {
+  var cave = new_cave()
+  play(edit cave, "ann", ["make white c6"])
+  expect reply(edit cave, "ann", "entrust 9 x 99 99") == "No: there's no such wheel in the cave."
+  expect reply(edit cave, "bo", "entrust 1 x 99 99") == not_yours
+  for words in ["zed 99 99", "ann 5 1", "x 5 1", "b*o 5 1"] {
+    expect reply(edit cave, "ann", "entrust 1 {words}")
+      == "No: there's no other member of that name."
+  }
+
+  for words in ["0 1", "62 99", "{Int.max_value()} 1", "{Int.min_value()} 1"] {
+    expect reply(edit cave, "ann", "entrust 1 bo {words}")
+      == "No: the last day must be from today to 60 days ahead."
+  }
+
+  for fee in [11, -1] {
+    expect reply(edit cave, "ann", "entrust 1 bo 5 {fee}") == "No: a fee is 0 to 10 coins."
+  }
+
+  for words in ["bo 5", "bo 5 1 scrub", "bo 5 1 wash wash"] {
+    expect say(edit cave, "ann", "entrust 1 {words}") fails :usage(
+      "entrust WHEEL NAME DAY FEE [wash]"
+    )
+  }
+
+  expect say(edit cave, "ann", "entrust 1 BO 61 1 wash")
+    == "bo may turn and wash ann's #1 through day 61, for 1 coin a day."
+}
+
+test "new terms replace the old, and only a tender who's replaced is told that they've ended" {
+  var cave = new_cave()
+  play(edit cave, "ann", [
+    "make white c6",
+    "entrust 1 bo 9 0 wash",
+    "entrust 1 bo 1 10",
+    "entrust 1 cy 5 3",
+  ])
+  expect say(edit cave, "bo", "news") == """
+    Day 1: bo may turn and wash ann's #1 through day 9, for 0 coins a day.
+    Day 1: bo may turn ann's #1 through day 1, for 10 coins a day.
+    Day 1: bo no longer tends ann's #1.
+    """
+  expect last_line(edit cave, "bo", "look 1")
+    == "cy may turn ann's #1 through day 5, for 3 coins a day."
+}
+
+test "terms outlast a move, a swap and a promise, and end quietly after their last day" {
+  var cave = new_cave()
+  play(edit cave, "ann", ["make white c6"])
+  terms = say(edit cave, "ann", "entrust 1 bo 3 2")
+  play(edit cave, "cy", ["make blue f5", "swap 2 1"])
+  play(edit cave, "ann", ["accept 1", "move 1 a7", "promise 1 bloomy 14"])
+  pass_nights(edit cave, 2)
+  expect last_line(edit cave, "cy", "look 1") == terms
+
+  pass_nights(edit cave, 1)
+  expect not say(edit cave, "cy", "look 1").contains("may turn")
+  expect say(edit cave, "bo", "news") == "Day 1: {terms}"
+}
