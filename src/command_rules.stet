@@ -41,6 +41,8 @@ pub spec fn is_allowed(cave: State, maker: Name, command: Command) -> Bool {
       and cave.makers.row(tender) is not none
       and cave.today <= last_day <= cave.today + 60
       and 0 <= fee <= 10
+    :release(wheel) =>
+      cave.terms(wheel) is some(terms) and (terms.tender == maker or owns(cave, maker, wheel))
   }
 }
 

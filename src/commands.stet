@@ -182,6 +182,7 @@ pub fn run(edit state: State, maker: Name, command: Command) -> Text {
       tender = other_member(state, maker, name)
       entrust(edit state, maker, wheel, tending.terms(tender, last_day, fee, may_wash, state.today))
     }
+    :release(wheel) => release(edit state, maker, wheel)
   }
 }
 
@@ -287,5 +288,16 @@ fn entrust(edit state: State, owner: Name, wheel: WheelId, terms: Terms) -> Text
   state.set_terms(wheel, terms)
   text = wording.terms(owner, wheel, terms)
   state.tell(terms.tender, :other, text)
+  text
+}
+
+fn release(edit state: State, maker: Name, wheel: WheelId) -> Text {
+  terms = state.terms(wheel) else fail Refusal.no_such_arrangement
+  owner = state.floor.spots[wheel].owner
+  if maker != owner and maker != terms.tender { fail Refusal.no_such_arrangement }
+
+  state.end_terms(wheel)
+  text = wording.end_of_terms(owner, wheel, terms)
+  state.tell(if maker == owner { terms.tender } else { owner }, :other, text)
   text
 }

@@ -23,7 +23,8 @@ table Verb  | arguments: Str              | purpose: Str {
   offers    | ""                          | "list your open offers"
   accept    | "OFFER"                     | "agree to a swap"
   decline   | "OFFER"                     | "turn an offer down, or take yours back"
-  entrust   | "WHEEL NAME DAY FEE [wash]" | "let NAME turn (and wash) it through DAY, for FEE coins a day"
+  entrust   | "WHEEL NAME DAY FEE [wash]" | "let NAME turn (and wash) your wheel through DAY, for FEE a day"
+  release   | "WHEEL"                     | "end those terms, as the wheel's owner or its tender"
   fairs     | ""                          | "see the coming fairs, and their entries"
   promise   | "WHEEL STYLE DAY"           | "enter your wheel in the fair on that day, for good"
   sell      | "WHEEL"                     | "take your wheel to market, as whichever style pays best"
@@ -60,6 +61,7 @@ pub type Command =
   | promise(wheel: WheelId, style: Style, fair_day: Int)
   | sell(WheelId)
   | entrust(wheel: WheelId, name: Text, last_day: Int, fee: Int, may_wash: Bool)
+  | release(WheelId)
 
 pub type Request = query(Query) | command(Command) | quit
 
@@ -102,6 +104,7 @@ fn parse_arguments(verb: Verb, words: [Str]) -> Request? {
       may_wash = words.size == 5
       :command(:entrust(try parse_wheel(wheel), name, try day.to_int(), try fee.to_int(), may_wash))
     }
+    (:release, [wheel]) => :command(:release(try parse_wheel(wheel)))
     (:fairs, []) => :query(:fairs)
     (:promise, [wheel, style, day]) => {
       :command(:promise(try parse_wheel(wheel), try Style.from_name(style), try day.to_int()))

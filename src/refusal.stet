@@ -29,6 +29,7 @@ pub type Refusal =
   | no_such_tender
   | bad_last_day
   | bad_fee
+  | no_such_arrangement
 
 pub fn Refusal.explanation(self) -> Text {
   match self {
@@ -57,6 +58,7 @@ pub fn Refusal.explanation(self) -> Text {
     :no_such_tender => "there's no other member of that name."
     :bad_last_day => "the last day must be from today to {tending.max_days_ahead} days ahead."
     :bad_fee => "a fee is 0 to {tending.max_fee} coins."
+    :no_such_arrangement => "you have no such arrangement."
   }
 }
 

@@ -84,3 +84,45 @@ test "terms outlast a move, a swap and a promise, and end quietly after their la
   expect not say(edit cave, "cy", "look 1").contains("may turn")
   expect say(edit cave, "bo", "news") == "Day 1: {terms}"
 }
+
+const no_arrangement = "No: you have no such arrangement."
+
+test "either party may release a wheel, and the other is told" {
+  (leaver, other) = each(("bo", "ann"), ("ann", "bo"))
+  var cave = new_cave()
+  play(edit cave, "ann", ["make white c6"])
+  terms = say(edit cave, "ann", "entrust 1 BO 61 1 wash")
+  expect reply(edit cave, "cy", "release 1") == no_arrangement
+
+  ended = "bo no longer tends ann's #1."
+  expect say(edit cave, leaver, "release 1") == ended
+  (anns, bos) = (say(edit cave, "ann", "news"), say(edit cave, "bo", "news"))
+  if other == "ann" {
+    expect anns == "Day 1: {ended}" and bos == "Day 1: {terms}"
+  } else {
+    expect anns == no_news and bos == "Day 1: {terms}\nDay 1: {ended}"
+  }
+
+  expect reply(edit cave, "bo", "turn 1") == not_yours
+  expect reply(edit cave, other, each("release 1", "release 9")) == no_arrangement
+}
+
+test "terms end quietly when their wheel is sold, judged or too old" {
+  (line, nights) = each(("sell 1", 0), ("promise 1 bloomy 7", 5), ("status", 59))
+  var cave = new_cave()
+  play(edit cave, "ann", ["make white c6"])
+  pass_nights(edit cave, 1)
+  terms = say(edit cave, "ann", "entrust 1 bo 62 1")
+  play(edit cave, "ann", [line])
+  pass_nights(edit cave, nights)
+
+  expect reply(edit cave, each("ann", "bo"), "release 1") == no_arrangement
+  expect say(edit cave, "bo", "turn 1") fails :no_such_wheel
+  expect say(edit cave, "bo", "news") == "Day 2: {terms}"
+}
+
+test "help explains both commands" {
+  var cave = new_cave()
+  help = say(edit cave, "ann", "help")
+  expect help.contains("\nentrust WHEEL NAME DAY FEE [wash] ") and help.contains("\nrelease WHEEL ")
+}
