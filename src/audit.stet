@@ -136,23 +136,24 @@ fn boards_have_sources(before: State, after: State, dusk: [Presence]) -> Bool {
   })
 }
 
-// A brush gains mold only from a wheel of its owner's, as that wheel is washed.
+// A brush gains mold only from a wheel that it washes.
 fn brushes_have_sources(before: State, after: State) -> Bool {
   after.makers.all_changes(before.makers, (name, old_maker, new_maker) => {
     brush = new_maker?.brush else return true
     carried = old_maker?.brush else Molds {}
     comes_from(brush, carried) or before.floor.spots.any((wheel, spot) => {
-      spot.owner == name
+      after.lives.read(wheel, life => life.care_today) is some(care)
+        and care.wash is not none
+        and (care.washed_by else spot.owner) == name
         and before.lives.get(wheel) is some(was)
         and was.care_today.wash is none
-        and after.lives.get(wheel)?.care_today.wash is not none
         and comes_from(brush, carried, was.condition().rind)
     })
   })
 }
 
 // A record begins empty, and gains one day in each night. In between, the only mold that it takes
-// in is from one wash with its owner's brush.
+// in is from one wash, with the brush of the member who it says gave it.
 fn records_what_it_met(before: State, after: State, dusk: [Presence]) -> Bool {
   after.lives.all_changes(before.lives, (wheel, old_life, new_life) => {
     now = new_life else after.finished.get(wheel)?.life else return true  // See `keeps_wheels`.
@@ -162,7 +163,7 @@ fn records_what_it_met(before: State, after: State, dusk: [Presence]) -> Bool {
       return sources.has_one_more_day(was, now, spot.shelf, before.board(spot.shelf), dusk)
     }
 
-    brush = before.makers.get(spot.owner)?.brush else Molds {}
+    brush = before.makers.get(now.care_today.washed_by else spot.owner)?.brush else Molds {}
     now.days.size == was.days.size and is_real_wash(was.care_today.wash, now.care_today.wash, brush)
   })
 }

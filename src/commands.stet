@@ -235,18 +235,31 @@ fn own_life(state: State, maker: Name, wheel: WheelId) -> Life {
   state.life(wheel)
 }
 
+// The terms that let this maker handle a wheel, or none if it's their own. Anyone else is refused.
+fn terms_for_chore(state: State, maker: Name, wheel: WheelId) -> Terms? {
+  if state.floor.spot_of(wheel).owner == maker { return none }
+  terms = state.terms(wheel)
+  if terms?.tender != maker { fail Refusal.not_your_wheel }
+  terms
+}
+
 fn turn(edit state: State, maker: Name, wheel: WheelId) -> Text {
-  var life = own_life(state, maker, wheel)
+  terms = terms_for_chore(state, maker, wheel)
+  var life = state.life(wheel)
   if life.care_today.is_turned { fail Refusal.already_done }
   life.care_today.is_turned = true
+  life.care_today.turned_by = terms?.tender
   state.set_life(wheel, life)
   "You turn #{wheel} onto its other face."
 }
 
 fn wash(edit state: State, maker: Name, wheel: WheelId) -> Text {
-  var life = own_life(state, maker, wheel), brush = state.maker(maker).brush
+  terms = terms_for_chore(state, maker, wheel)
+  if terms?.may_wash == false { fail Refusal.may_only_turn }
+  var life = state.life(wheel), brush = state.maker(maker).brush
   if life.care_today.wash is not none { fail Refusal.already_done }
   life.care_today.wash = spread.brush_over(edit brush, life.condition().rind)
+  life.care_today.washed_by = terms?.tender
   state.set_life(wheel, life)
   state.set_brush(maker, brush)
   "You wash #{wheel} with brine. Your brush is now: {wording.growth(brush)}."

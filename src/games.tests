@@ -1,6 +1,7 @@
 // Plays generated games, and checks each step against the brief's own words.
 import ./floor { Spot, WheelId }
 import ./layout { Shelf, all_shelves }
+import ./life { Source }
 import ./makers { Name }
 import ./molds { Mold, Molds }
 import ./play { new_cave, pass_nights, say }
@@ -63,7 +64,12 @@ fn check_night(dusk: State, dawn: State) {
           rind(dusk, neighbor)
         }
         :board(_) => dusk.board(spot.shelf)
-        :brush => dusk.life(wheel).care_today.wash else Molds {}
+        :brush | :tenders_brush(_) => {
+          care = dusk.life(wheel).care_today
+          expect arrival.source
+            == (care.washed_by.map(name => Source.tenders_brush(name)) else :brush)
+          care.wash else Molds {}
+        }
       }
 
       expect Mold.all.all(mold => arrival.spores.of(mold) <= source.of(mold))

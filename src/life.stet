@@ -2,12 +2,21 @@
 // The condition isn't stored, so it can't disagree with the record.
 import ./floor { WheelId }
 import ./layout { Climate, Percent, Shelf }
+import ./makers { Name }
 import ./molds { Mold, Molds }
 
 // If it was washed, `wash` has the spores that the brush left on it. Care takes effect overnight.
-pub data Care { is_turned: Bool = false, wash: Molds? = none, is_sampled: Bool = false }
+pub data Care {
+  is_turned: Bool = false,
+  wash: Molds? = none,
+  is_sampled: Bool = false,
+  // The tender who did each chore. The owner's care has no name.
+  turned_by: Name? = none,
+  washed_by: Name? = none,
+}
 
-pub type Source = air(WheelId, Shelf) | board(Shelf) | brush
+// `brush` is the owner's.
+pub type Source = air(WheelId, Shelf) | board(Shelf) | brush | tenders_brush(Name)
 pub data Arrival { source: Source, spores: Molds }
 
 // One day, and the night after it.
@@ -23,7 +32,13 @@ pub data Life { culture: Mold?, made_on: Int, days: List<Day> = [], care_today: 
 pub fn Life.end_day(edit self, shelf: Shelf, climate: Climate, overnight: [Arrival]) {
   var arrivals = copy overnight
   if @care_today.wash is some(spores) and spores.total() > 0 {
-    arrivals.push(Arrival { source: :brush, spores })
+    source: Source = if @care_today.washed_by is some(tender) {
+      :tenders_brush(tender)
+    } else {
+      :brush
+    }
+
+    arrivals.push(Arrival { source, spores })
   }
 
   @days.push(Day { care: @care_today, shelf, climate, arrivals })

@@ -30,6 +30,7 @@ pub type Refusal =
   | bad_last_day
   | bad_fee
   | no_such_arrangement
+  | may_only_turn
 
 pub fn Refusal.explanation(self) -> Text {
   match self {
@@ -59,6 +60,7 @@ pub fn Refusal.explanation(self) -> Text {
     :bad_last_day => "the last day must be from today to {tending.max_days_ahead} days ahead."
     :bad_fee => "a fee is 0 to {tending.max_fee} coins."
     :no_such_arrangement => "you have no such arrangement."
+    :may_only_turn => "you may only turn that wheel."
   }
 }
 

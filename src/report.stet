@@ -89,5 +89,6 @@ fn route(source: Source) -> Text {
     :air(wheel, shelf) => "through the air from #{wheel} on {shelf}"
     :board(shelf) => "from the board of {shelf}"
     :brush => "on the brush"
+    :tenders_brush(tender) => "on {tender}'s brush"
   }
 }

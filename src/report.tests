@@ -68,6 +68,7 @@ fn truths_of_nights(life: Life, style: Style, first: Int, last: Int) -> List<Tex
         :air(wheel, at) => "{came} through the air from #{wheel} on {at}"
         :board(at) => "{came} from the board of {at}"
         :brush => "{came} on the brush"
+        :tenders_brush(name) => "{came} on {name}'s brush"
       })
     }
   }

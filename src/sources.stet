@@ -3,6 +3,7 @@
 import ./air { Presence }
 import ./layout { Shelf }
 import ./life { Arrival, Care, Life }
+import ./makers { Name }
 import ./molds { Molds }
 
 // Whether there's no more of any mold than the two sources had between them.
@@ -13,17 +14,17 @@ pub fn comes_from(growth: Molds, source: Molds, other: Molds = Molds {}) -> Bool
     and growth.grey <= source.grey + other.grey
 }
 
-// Whether these spores could reach a wheel on `shelf`. `wash` is what a brush left on it, if any
-// did.
+// Whether these spores could reach a wheel on `shelf` that had this care.
 pub fn is_real(
   arrival: Arrival,
   shelf: Shelf,
   board: Molds,
-  wash: Molds?,
+  care: Care,
   wheels: [Presence],
 ) -> Bool {
   match arrival.source {
-    :brush => wash is some(left) and comes_from(arrival.spores, left)
+    :brush => was_left_by(none, arrival.spores, care)
+    :tenders_brush(tender) => was_left_by(tender, arrival.spores, care)
     :board(at) => at == shelf and comes_from(arrival.spores, board)
     :air(wheel, at) => touches(at, shelf) and wheels.any(other => {
       other.wheel == wheel
@@ -31,6 +32,10 @@ pub fn is_real(
         and comes_from(arrival.spores, other.condition.rind)
     })
   }
+}
+
+fn was_left_by(tender: Name?, spores: Molds, care: Care) -> Bool {
+  care.washed_by == tender and care.wash is some(left) and comes_from(spores, left)
 }
 
 fn touches(a: Shelf, b: Shelf) -> Bool {
@@ -68,5 +73,5 @@ pub fn has_one_more_day(
     and day.care == was.care_today
     and day.shelf == shelf
     and day.climate == air.climate_at(shelf, dusk)
-    and day.arrivals.all(arrival => is_real(arrival, shelf, board, day.care.wash, dusk))
+    and day.arrivals.all(arrival => is_real(arrival, shelf, board, day.care, dusk))
 }

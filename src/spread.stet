@@ -1,7 +1,7 @@
 // How mold gets from one place to another.
 import ./air { Presence }
 import ./layout { Percent, Shelf }
-import ./life { Arrival }
+import ./life { Arrival, Care }
 import ./molds { Mold, Molds }
 import ./sources { comes_from }
 
@@ -20,7 +20,7 @@ fn air_share(from: Shelf, to: Shelf) -> Percent {
 // The spores that settle overnight on the wheel at `shelf`.
 pub fn arrivals_at(shelf: Shelf, board: Molds, wheels: [Presence]) -> List<Arrival> {
   // Each arrival names its own board or a wheel next to it, which really has that much mold.
-  claim every arrival in result { sources.is_real(arrival, shelf, board, none, wheels) }
+  claim every arrival in result { sources.is_real(arrival, shelf, board, Care {}, wheels) }
 
   var arrivals: List<Arrival> = [
     Arrival { source: :board(shelf), spores: board.share(board_share) },

@@ -1,6 +1,6 @@
 // These tests break each of the store's rules on purpose, which the commands never do.
 import ./grading
-import ./life { Arrival }
+import ./life { Arrival, Source }
 import ./night
 import ./play { broken_rule, new_cave, pass_nights, play }
 
@@ -230,6 +230,29 @@ test "a command can't add a day to a record, or mold that wasn't on the brush" {
 
     cave.set_life(promised, life)
   }) == false_record
+}
+
+test "a tender's wash can't use or soil the owner's brush, or be put down to it" {
+  var before = new_cave()
+  play(edit before, "ann", ["make white c6", "entrust 1 bo 5 0 wash"])
+  before.set_brush("ann", Molds { red: 100 })
+  before.set_brush("bo", Molds { blue: 100 })
+  var washed = copy before
+  play(edit washed, "bo", ["wash 1"])
+
+  var after = copy washed
+  after.set_brush("ann", Molds { red: 100, white: 1 })
+  expect broken_rule(before, after) == "a brush's mold has a source"
+
+  after = copy washed
+  _ = after.lives.update(WheelId(1), life => { life.care_today.wash = Molds { red: 25 } })
+  expect broken_rule(before, after) == false_record
+
+  after = copy washed
+  night.pass(edit after)
+  source = each(Source.brush, Source.tenders_brush("cy"))
+  _ = after.lives.update(WheelId(1), life => { life.days[0].arrivals[0].source = source })
+  expect broken_rule(washed, after) == false_record
 }
 
 test "the oldest verdict makes way once the archive is full" {

@@ -1,3 +1,4 @@
+import ./molds { Molds }
 import ./play { new_cave, pass_nights, play, say }
 import ./state { State }
 
@@ -125,4 +126,72 @@ test "help explains both commands" {
   var cave = new_cave()
   help = say(edit cave, "ann", "help")
   expect help.contains("\nentrust WHEEL NAME DAY FEE [wash] ") and help.contains("\nrelease WHEEL ")
+}
+
+// ## Chores
+
+// The diary's days, with one space between words.
+fn diary(edit cave: State, wheel: Int) -> List<Text> {
+  say(edit cave, "cy", "diary {wheel}").lines()[1..].map(line => line.words().list().join(" "))
+}
+
+test "a tender may do only what the terms allow, wherever the wheel goes" {
+  var cave = new_cave()
+  play(edit cave, "ann", ["make white c6", "entrust 1 bo 13 2"])
+  play(edit cave, "cy", ["make blue f5", "swap 2 1"])
+  expect reply(edit cave, "bo", "wash 1") == "No: you may only turn that wheel."
+  for line in [
+    "sample 1",
+    "scrub 1",
+    "move 1 c7",
+    "swap 1 2",
+    "promise 1 bloomy 14",
+    "sell 1",
+    "entrust 1 cy 5 0",
+  ] {
+    expect reply(edit cave, "bo", line) == not_yours
+  }
+
+  expect reply(edit cave, "cy", each("turn 1", "wash 1")) == not_yours
+  expect say(edit cave, "bo", each("accept 1", "decline 1")) fails :no_such_offer
+
+  play(edit cave, "ann", ["accept 1"])
+  expect say(edit cave, "bo", "look 1").starts_with("#1 is ann's, on F5.")
+  expect say(edit cave, "bo", "turn 1").starts_with("You turn #1 onto its other face.")
+}
+
+test "a tender washes with their own brush, and is named after the terms have ended" {
+  var cave = new_cave()
+  play(edit cave, "bo", ["make blue a5"])
+  pass_nights(edit cave, 11)
+  play(edit cave, "ann", ["make plain f5", "entrust 2 bo 12 0 wash"])
+  for line in ["wash 1", "turn 2", "wash 2"] { expect say(edit cave, "bo", line).lines().size == 1 }
+
+  pass_nights(edit cave, 1)
+  expect reply(edit cave, "bo", each("turn 2", "wash 2")) == not_yours
+  expect reply(edit cave, "bo", "release 2") == no_arrangement
+
+  pass_nights(edit cave, 9)
+  report = say(edit cave, "ann", "sell 2")
+  expect report.starts_with("#2 scored 20 as blue")
+  expect report.contains("\n  Day 12: welcome blue came on bo's brush.\n")
+  expect diary(edit cave, 2)[0] == "12 F5 9C 86% turned by bo, washed by bo blue from bo's brush"
+  expect say(edit cave, "ann", "status").contains("Your brush: clean.")
+  expect say(edit cave, "ann", "news") == no_news
+}
+
+test "the judges count each member's brush as a separate source" {
+  var cave = new_cave()
+  play(edit cave, "ann", ["make plain f5"])
+
+  // Bo's brush brings the most, but less than the other two together.
+  for (washer, blue) in [("ann", 60), ("bo", 80), ("cy", 60)] {
+    if washer != "ann" { play(edit cave, "ann", ["entrust 1 {washer} 9 0 wash"]) }
+    cave.set_brush(washer, Molds { blue })
+    play(edit cave, washer, ["wash 1"])
+    pass_nights(edit cave, 1)
+  }
+
+  expect say(edit cave, "ann", "sell 1").lines().filter(line => line.contains(" came "))
+    == ["  Day 2: stray blue came on bo's brush."]
 }

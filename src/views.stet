@@ -151,10 +151,14 @@ fn diary(life: Life) -> Text {
 
 fn care_text(care: Care) -> Text {
   var done = List<Text>()
-  if care.is_turned { done.push("turned") }
-  if care.wash is not none { done.push("washed") }
+  if care.is_turned { done.push(chore_text("turned", care.turned_by)) }
+  if care.wash is not none { done.push(chore_text("washed", care.washed_by)) }
   if care.is_sampled { done.push("sampled") }
   done.join(", ")
+}
+
+fn chore_text(chore: Str, tender: Name?) -> Text {
+  if tender is some(name) { "{chore} by {name}" } else { chore }
 }
 
 fn arrival_text(arrival: Arrival) -> Text {
@@ -163,6 +167,7 @@ fn arrival_text(arrival: Arrival) -> Text {
     :air(wheel, _) => "{names} by air from #{wheel}"
     :board(_) => "{names} from the board"
     :brush => "{names} from the brush"
+    :tenders_brush(tender) => "{names} from {tender}'s brush"
   }
 }
 
