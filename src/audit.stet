@@ -111,13 +111,21 @@ fn gain(before: State, after: State, name: Name) -> Int? {
   (try after.makers.get(name)).coins - (before.makers.get(name)?.coins else makers.starting_coins)
 }
 
-// A member is paid for each wheel that has left the cave, and charged for milk and rent.
+// A member is paid for each wheel that has left the cave, and charged for milk and rent. A
+// wheel's owner owes its tender for the day's first chore.
 fn dues(before: State, after: State) -> Map<Name, Int> {
   var owed = Map<Name, Int>()
   for wheel, spot in before.floor.spots {
     if is_night(before, after) { owed.get_or_insert(spot.owner, 0) -= makers.nightly_rent }
     if after.finished.read(wheel, judged => judged.verdict.coins) is some(coins) {
       owed.get_or_insert(spot.owner, 0) += coins
+    }
+
+    if before.terms(wheel) is some(terms)
+        and is_tended(after, wheel)
+        and not is_tended(before, wheel) {
+      owed.get_or_insert(spot.owner, 0) -= terms.fee
+      owed.get_or_insert(terms.tender, 0) += terms.fee
     }
   }
 
@@ -126,6 +134,10 @@ fn dues(before: State, after: State) -> Map<Name, Int> {
   }
 
   owed
+}
+
+fn is_tended(state: State, wheel: WheelId) -> Bool {
+  state.lives.read(wheel, life => life.care_today.is_tended()) == true
 }
 
 // ## Mold

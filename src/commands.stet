@@ -247,10 +247,11 @@ fn turn(edit state: State, maker: Name, wheel: WheelId) -> Text {
   terms = terms_for_chore(state, maker, wheel)
   var life = state.life(wheel)
   if life.care_today.is_turned { fail Refusal.already_done }
+  receipt = pay_any_fee(edit state, wheel, terms, life.care_today)
   life.care_today.is_turned = true
   life.care_today.turned_by = terms?.tender
   state.set_life(wheel, life)
-  "You turn #{wheel} onto its other face."
+  "You turn #{wheel} onto its other face.{receipt}"
 }
 
 fn wash(edit state: State, maker: Name, wheel: WheelId) -> Text {
@@ -258,11 +259,24 @@ fn wash(edit state: State, maker: Name, wheel: WheelId) -> Text {
   if terms?.may_wash == false { fail Refusal.may_only_turn }
   var life = state.life(wheel), brush = state.maker(maker).brush
   if life.care_today.wash is not none { fail Refusal.already_done }
+  receipt = pay_any_fee(edit state, wheel, terms, life.care_today)
   life.care_today.wash = spread.brush_over(edit brush, life.condition().rind)
   life.care_today.washed_by = terms?.tender
   state.set_life(wheel, life)
   state.set_brush(maker, brush)
-  "You wash #{wheel} with brine. Your brush is now: {wording.growth(brush)}."
+  "You wash #{wheel} with brine. Your brush is now: {wording.growth(brush)}.{receipt}"
+}
+
+// Pays for a chore that's done under `terms`, unless the day's earlier care had a tender. Returns
+// what that adds to the reply.
+fn pay_any_fee(edit state: State, wheel: WheelId, terms: Terms?, earlier: Care) -> Text {
+  Terms { tender, fee, .. } = terms else return ""
+  if fee == 0 or earlier.is_tended() { return "" }
+
+  owner = state.floor.spots[wheel].owner
+  state.pay(owner, -fee)
+  state.pay(tender, fee)
+  "\n{owner} pays you {fee.with_noun("coin", "coins")}."
 }
 
 // Tasting again on the same day uses the same bore.

@@ -15,6 +15,9 @@ pub data Care {
   washed_by: Name? = none,
 }
 
+// Whether anyone but the owner did a chore.
+pub fn Care.is_tended(self) -> Bool { @turned_by is not none or @washed_by is not none }
+
 // `brush` is the owner's.
 pub type Source = air(WheelId, Shelf) | board(Shelf) | brush | tenders_brush(Name)
 pub data Arrival { source: Source, spores: Molds }

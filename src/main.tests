@@ -277,6 +277,62 @@ test "whatever fails, a confirmed sale is kept, and selling again doesn't pay tw
   })
 }
 
+test "terms, and the fee that was paid today, outlast a restart" {
+  with_server(() => {
+    join(["ann", "bo", "cy"])
+    for line in ["make red c11", "entrust 1 bo 5 3 wash"] { _ = send("ann", line) }
+    expect listen("bo") == "* bo may turn and wash ann's #1 through day 5, for 3 coins a day.\n"
+    expect send("bo", "turn 1") == "You turn #1 onto its other face.\nann pays you 3 coins."
+    _ = send("ann", "entrust 1 cy 5 10 wash")
+    expect listen("bo") == "* bo no longer tends ann's #1.\n"
+
+    power_loss()
+    start([])
+    _ = knock("again", "login cy curds-and-whey")
+    expect send("again", "wash 1") == "You wash #1 with brine. Your brush is now: 2% red."
+  })
+}
+
+test "whatever fails, a chore is saved with its fee, and trying again doesn't pay twice" {
+  with_server(() => {
+    join(["ann", "bo"])
+    for line in ["make white c6", "entrust 1 bo 5 3"] { _ = send("ann", line) }
+    answer = simulate(() => send("bo", "turn 1"))
+
+    _ = knock("again", "login bo curds-and-whey")
+    retry = send("again", "turn 1")
+    was_saved = retry == "No: you've done that to this wheel today."
+    expect was_saved or (retry.contains("pays you") and not answer.contains("pays you"))
+    expect send("again", "standings").words().list() == ["1", "bo", "103", "2", "ann", "87"]
+    expect send("again", "diary 1").ends_with("turned by bo")
+  })
+}
+
+test "when chores race with a change of tender, one fee is paid, under that tender's terms" {
+  with_server(() => {
+    join(["ann", "bo", "cy"])
+    for line in ["make red c11", "entrust 1 bo 5 3"] { _ = send("ann", line) }
+    (turned, _, washed) = simulate(
+      only: [],
+      () => tasks.all(
+        () => send("bo", "turn 1"),
+        () => send("ann", "entrust 1 cy 5 10 wash"),
+        () => send("cy", "wash 1"),
+      ),
+    )
+
+    (has_turned, has_washed) = (turned.contains("You turn"), washed.contains("You wash"))
+    diary = send("ann", "diary 1")
+    expect diary.contains("turned by bo") == has_turned
+    expect diary.contains("washed by cy") == has_washed
+
+    (to_bo, to_cy) = if has_turned { (3, 0) } else if has_washed { (0, 10) } else { (0, 0) }
+    for (name, coins) in [("ann", 90 - to_bo - to_cy), ("bo", 100 + to_bo), ("cy", 100 + to_cy)] {
+      expect status_of(name, "{name} again")[0].contains("You have {coins} coins.")
+    }
+  })
+}
+
 test "a member who's only listening hears of offers, dawns and verdicts" {
   with_server(() => {
     join(["ann", "bo"])

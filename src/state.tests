@@ -161,6 +161,29 @@ test "nobody is paid twice, left unpaid, or let off a charge" {
   }) == "a purse changes by what's due"
 }
 
+test "a fee can't be skipped, changed, misdirected, or paid without a first chore" {
+  var before = new_cave()
+  play(edit before, "ann", ["make white c6", "entrust 1 bo 5 3 wash"])
+  var after = copy before
+  (payee, extra) = match each(0..3) {
+    0 => ("bo", 3)
+    1 => {
+      play(edit after, "bo", ["turn 1"])
+      each(("bo", -3), ("bo", 1), ("cy", 3))
+    }
+    else => {
+      play(edit before, "bo", ["turn 1"])
+      play(edit after, "bo", ["turn 1", "wash 1"])
+      ("bo", 3)
+    }
+  }
+
+  expect broken_rule(before, after) is none
+  after.pay("ann", -extra)
+  after.pay(payee, extra)
+  expect broken_rule(before, after) == "a purse changes by what's due"
+}
+
 test "a board can't gain mold, except overnight from the rind on it" {
   expect is_allowed(cave => cave.set_board(c6, Molds {}))
   expect broken_by(cave => match each(0..5) {

@@ -157,7 +157,8 @@ test "a tender may do only what the terms allow, wherever the wheel goes" {
 
   play(edit cave, "ann", ["accept 1"])
   expect say(edit cave, "bo", "look 1").starts_with("#1 is ann's, on F5.")
-  expect say(edit cave, "bo", "turn 1").starts_with("You turn #1 onto its other face.")
+  expect say(edit cave, "bo", "turn 1") == "You turn #1 onto its other face.\nann pays you 2 coins."
+  expect cave.maker("ann").coins == 88 and cave.maker("bo").coins == 102
 }
 
 test "a tender washes with their own brush, and is named after the terms have ended" {
@@ -194,4 +195,52 @@ test "the judges count each member's brush as a separate source" {
 
   expect say(edit cave, "ann", "sell 1").lines().filter(line => line.contains(" came "))
     == ["  Day 2: stray blue came on bo's brush."]
+}
+
+// ## Pay
+
+fn purses(cave: State) -> List<Int> { cave.makers.all().values().map(maker => maker.coins) }
+
+test "a wheel costs one fee a day, even if its tender changes" {
+  var cave = new_cave()
+  play(edit cave, "ann", ["make red c11", "entrust 1 bo 5 3 wash"])
+  expect last_line(edit cave, "bo", "turn 1") == "ann pays you 3 coins."
+  expect say(edit cave, "ann", "turn 1") fails :already_done
+  play(edit cave, "ann", ["entrust 1 cy 5 10 wash"])
+  expect last_line(edit cave, "bo", "news") == "Day 1: bo no longer tends ann's #1."
+  expect reply(edit cave, "bo", "wash 1") == not_yours
+  expect say(edit cave, "cy", "wash 1") == "You wash #1 with brine. Your brush is now: 2% red."
+
+  pass_nights(edit cave, 1)
+  play(edit cave, "ann", ["turn 1"])
+  expect say(edit cave, "cy", "turn 1") fails :already_done
+  expect last_line(edit cave, "cy", "wash 1") == "ann pays you 10 coins."
+  expect purses(cave) == [76, 103, 110] and cave.maker("ann").brush == Molds {}
+  expect diary(edit cave, 1)
+    == ["1 C11 13C 90% turned by bo, washed by cy", "2 turned, washed by cy"]
+}
+
+test "a chore for no fee is still the day's first" {
+  (first, second) = each(("turn 1", "wash 1"), ("wash 1", "turn 1"))
+  var cave = new_cave()
+  play(edit cave, "ann", ["make red c11", "entrust 1 bo 5 0 wash"])
+  play(edit cave, "bo", [first, "release 1"])
+  play(edit cave, "ann", ["entrust 1 bo 5 1 wash"])
+  play(edit cave, "bo", [second])
+  expect purses(cave) == [90, 100, 100]
+
+  pass_nights(edit cave, 1)
+  expect last_line(edit cave, "bo", first) == "ann pays you 1 coin."
+}
+
+test "a fee is paid even if it puts the owner in debt" {
+  var cave = new_cave()
+  play(edit cave, "ann", ["make plain c6", "entrust 1 bo 61 10"])
+  for day in 1..=10 {
+    pass_nights(edit cave, day - cave.today)
+    play(edit cave, "bo", ["turn 1"])
+  }
+
+  expect purses(cave) == [-19, 200, 100]
+  expect say(edit cave, "ann", "make plain a1") fails :no_more_shelves
 }
