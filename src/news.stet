@@ -19,7 +19,12 @@ pub fn since(state: State, maker: Name, seen: Bookmark) -> Text {
 }
 
 fn dawn(state: State, maker: Name) -> Text {
-  due = state.floor.wheels_of(maker).filter(wheel => state.life(wheel).wants_turning())
+  due = state.floor.wheels().filter(wheel => {
+    is_in_their_care =
+      state.floor.spots[wheel].owner == maker or state.terms(wheel)?.tender == maker
+    is_in_their_care and state.life(wheel).wants_turning()
+  })
+
   if due.is_empty() { return "Day {state.today} dawns." }
   "Day {state.today} dawns. Time to turn {wording.listed(due.map(wheel => "#{wheel}"))}."
 }

@@ -1,4 +1,5 @@
 import ./molds { Molds }
+import ./news
 import ./play { new_cave, pass_nights, play, say }
 import ./state { State }
 
@@ -243,4 +244,58 @@ test "a fee is paid even if it puts the owner in debt" {
 
   expect purses(cave) == [-19, 200, 100]
   expect say(edit cave, "ann", "make plain a1") fails :no_more_shelves
+}
+
+// ## Reminders
+
+// Passes a night, and returns what this member is told.
+fn dawn_for(edit cave: State, name: Name) -> Text {
+  seen = news.bookmark(cave, name)
+  pass_nights(edit cave, 1)
+  news.since(cave, name, seen)
+}
+
+test "a tender who follows the reminders brings a wheel to the fair without a fault" {
+  terms = "bo may turn ann's #1 through day 13, for 2 coins a day."
+  var cave = new_cave()
+  play(edit cave, "ann", ["make white c6", "promise 1 bloomy 14", "entrust 1 bo 13 2"])
+  for day in [4, 7, 10, 13] {
+    expect last_line(edit cave, "bo", "status") == terms
+    pass_nights(edit cave, 2)
+    expect dawn_for(edit cave, "bo") == "* Day {day} dawns. Time to turn #1.\n"
+    expect last_line(edit cave, "bo", "status") == "{terms} Turn it today."
+    expect last_line(edit cave, "ann", "status") == terms
+    expect say(edit cave, "bo", "turn 1")
+      == "You turn #1 onto its other face.\nann pays you 2 coins."
+  }
+
+  expect dawn_for(edit cave, "bo") == "* Day 14 dawns.\n"
+  expect say(edit cave, "ann", "look 1").lines()[0]
+    == "#1 scored 100 as bloomy: gold and best in show at the Blossom Fair, for 143 coins."
+  expect purses(cave) == [212, 108, 100]
+  turns = diary(edit cave, 1).filter(line => line.contains("turned by bo"))
+  expect turns.filter_map(line => line.cut(' ').0.to_int()) == [4, 7, 10, 13]
+  expect not say(edit cave, each("ann", "bo"), "status").contains("may turn")
+}
+
+test "tended wheels and a member's own are listed together, by number" {
+  var cave = new_cave()
+  play(edit cave, "ann", ["make plain a4", "make plain a6"])
+  play(edit cave, "bo", ["make plain c4", "entrust 3 cy 9 0", "swap 3 2"])
+  play(edit cave, "cy", ["make plain e4", "entrust 4 bo 9 0"])
+  play(edit cave, "ann", ["entrust 2 bo 9 0"])
+  pass_nights(edit cave, 2)
+  play(edit cave, "ann", ["sell 1"])
+
+  (name, due) = each(("ann", "#2"), ("bo", "#2, #3 and #4"), ("cy", "#3 and #4"))
+  expect dawn_for(edit cave, name) == "* Day 4 dawns. Time to turn {due}.\n"
+  expect say(edit cave, "bo", "status").lines().last_items(3) == [
+    "bo may turn ann's #2 through day 9, for 0 coins a day. Turn it today.",
+    "cy may turn bo's #3 through day 9, for 0 coins a day.",
+    "bo may turn cy's #4 through day 9, for 0 coins a day. Turn it today.",
+  ]
+  expect say(edit cave, "ann", "status").count("may turn") == 1
+
+  // Tended wheels don't count toward a member's four.
+  play(edit cave, "bo", ["make plain f1", "make plain f2", "make plain f3"])
 }

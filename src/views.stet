@@ -48,6 +48,14 @@ pub fn status(state: State, name: Name) -> Text {
     if offer.concerns(name) { text.add("{wording.offer(offer)}\n") }
   }
 
+  for wheel in state.floor.wheels() {
+    terms = state.terms(wheel) else continue
+    owner = state.floor.spots[wheel].owner
+    if name != owner and name != terms.tender { continue }
+    is_due = name == terms.tender and state.life(wheel).wants_turning()
+    text.add("{wording.terms(owner, wheel, terms)}{if is_due { " Turn it today." } else { "" }}\n")
+  }
+
   text
 }
 
