@@ -1,12 +1,13 @@
 // Plays generated games, and checks each step against the brief's own words.
 import ./floor { Spot, WheelId }
 import ./layout { Shelf, all_shelves }
-import ./life { Source }
+import ./life { Care, Life, Source }
 import ./makers { Name }
 import ./molds { Mold, Molds }
 import ./play { new_cave, pass_nights, say }
 import ./state { State }
 import ./styles { Style }
+import ./tending { Terms }
 
 // The games keep to nine shelves beside a damp corner, so that the wheels meet.
 type Third = Int where 0 <= it < 3
@@ -21,6 +22,8 @@ type Step =
   | swap(Pick, Pick)
   | accept(Pick)
   | promise(Pick, Style)
+  | entrust(wheel: Pick, tender: Third, days: Third, fee: Third, may_wash: Bool)
+  | release(Pick)
   | sleep(Third)
 
 const names: List<Name> = ["ann", "bo", "cy"]
@@ -41,6 +44,11 @@ fn line_for(cave: State, step: Step, offers_made: Int) -> Text {
     :swap(mine, theirs) => "swap {picked(cave, mine)} {picked(cave, theirs)}"
     :accept(pick) => "accept {offers_made - Int(pick) % 3}"
     :promise(pick, style) => "promise {picked(cave, pick)} {style.name} {(cave.today + 9) / 7 * 7}"
+    :entrust(pick, tender, days, fee, may_wash) => {
+      leave = if may_wash { "wash" } else { "" }
+      "entrust {picked(cave, pick)} {names[tender]} {cave.today + days} {fee} {leave}"
+    }
+    :release(pick) => "release {picked(cave, pick)}"
     :sleep(_) => "status"
   }
 }
@@ -86,18 +94,52 @@ fn came_from(growth: Molds, sources: [Molds]) -> Bool {
   Mold.all.all(mold => growth.of(mold) == 0 or sources.any(source => source.of(mold) > 0))
 }
 
-// A command touches nothing of another member's, except that an acceptance moves the wheel that
-// they offered to the shelf that they asked for. `offered` is that wheel and that shelf.
-fn check_command(before: State, after: State, maker: Name, offered: (WheelId, Shelf)?) {
+// A plain model of tending, which goes by the commands that succeeded and not by the cave's terms.
+type Ledger { terms: Map<WheelId, Terms> = Map(), days_paid: Set<(WheelId, Int)> = Set() }
+
+// The wheel of another member's that this step has leave to handle.
+fn Ledger.tended_by(self, cave: State, maker: Name, step: Step) -> WheelId? {
+  :tend(pick, chore) = step else return none
+  wheel = picked(cave, pick)
+  terms = try @terms.get(wheel)
+  is_allowed = chore is :turn or (chore is :wash and terms.may_wash)
+  if is_allowed and terms.tender == maker and cave.today <= terms.last_day { wheel } else { none }
+}
+
+// Notes a step that succeeded, and returns the fee that it earned.
+fn Ledger.note(edit self, before: State, maker: Name, step: Step) -> Int {
+  if step is :entrust(pick, tender, days, fee, may_wash) {
+    last_day = before.today + days
+    @terms[picked(before, pick)] = Terms { tender: names[tender], last_day, fee, may_wash }
+  }
+
+  if step is :release(pick) { _ = @terms.swap_remove(picked(before, pick)) }
+  wheel = @tended_by(before, maker, step) else return 0
+  if @days_paid.add((wheel, before.today)) { @terms[wheel].fee } else { 0 }
+}
+
+// A command touches no wheel of another member's, except that an acceptance moves the one that
+// they offered to the shelf that they asked for, and a tender's chore goes in the record under the
+// tender's name. `offered` is that wheel and that shelf, and `tended` is the wheel of the chore.
+fn check_command(
+  before: State,
+  after: State,
+  maker: Name,
+  offered: (WheelId, Shelf)?,
+  tended: WheelId?,
+) {
   var brush_sources: List<Molds> = [before.maker(maker).brush]
   for wheel, spot in before.floor.spots {
     if spot.owner != maker {
       shelf = if offered is some((named, asked)) and named == wheel { asked } else { spot.shelf }
       expect after.floor.spots.get(wheel) == Spot { ..spot, shelf }
-      expect after.life(wheel) == before.life(wheel)
+      (was, now) = (before.life(wheel), after.life(wheel))
+      expect if tended == wheel { has_one_more_chore(was, now, maker) } else { now == was }
       expect after.board(spot.shelf) == before.board(spot.shelf)
       expect after.promises.get(wheel) == before.promises.get(wheel)
-    } else if after.floor.spots.has(wheel) and before.life(wheel).care_today.wash is none {
+    }
+
+    if after.floor.spots.has(wheel) and before.life(wheel).care_today.wash is none {
       spores = after.life(wheel).care_today.wash else continue
       expect came_from(spores, [before.maker(maker).brush])
       brush_sources.push(rind(before, wheel))
@@ -106,21 +148,41 @@ fn check_command(before: State, after: State, maker: Name, offered: (WheelId, Sh
 
   expect came_from(after.maker(maker).brush, brush_sources)
   for other in names.filter(name => name != maker) {
-    expect after.maker(other).coins == before.maker(other).coins
     expect after.maker(other).brush == before.maker(other).brush
   }
 }
 
-// Every game begins with a wheel for each member, a few days old.
+fn has_one_more_chore(was: Life, now: Life, tender: Name) -> Bool {
+  turned = Care { ..was.care_today, is_turned: true, turned_by: tender }
+  washed = Care { ..was.care_today, wash: now.care_today.wash, washed_by: tender }
+  now != was and [turned, washed].any(care_today => now == Life { ..was, care_today })
+}
+
+// No other member's purse changes, except by the fee that they owe for the `tended` wheel.
+fn check_purses(before: State, after: State, maker: Name, tended: WheelId?, fee: Int) {
+  payer = tended.map(wheel => before.floor.spots[wheel].owner)
+  for name in names {
+    gain = after.maker(name).coins - before.maker(name).coins
+    if name != maker {
+      expect gain == if payer == name { -fee } else { 0 }
+    } else if tended is not none {
+      expect gain == fee
+    }
+  }
+}
+
+// Every game begins with a wheel for each member, a few days old. Two of them have tenders.
 const opening: List<(Third, Step)> = [
   (0, :make(:white, 0, 0)),
   (1, :make(:blue, 1, 1)),
   (2, :make(none, 0, 2)),
   (0, :sleep(2)),
+  (0, :entrust(0, 1, 2, 1, false)),
+  (1, :entrust(1, 2, 2, 2, true)),
 ]
 
 test "mold has a source, and a wheel is touched only by consent" (steps: List<(Third, Step)>) {
-  var cave = new_cave(), offers = List<(WheelId, Shelf)>()
+  var cave = new_cave(), offers = List<(WheelId, Shelf)>(), ledger = Ledger {}
   for (who, step) in opening + steps {
     if step is :sleep(more) {
       for _ in 0..=more {
@@ -131,18 +193,42 @@ test "mold has a source, and a wheel is touched only by consent" (steps: List<(T
     }
 
     before = copy cave
-    _ = say(edit cave, names[who], line_for(before, step, offers.size)) catch _ { continue }
+    tended = ledger.tended_by(before, names[who], step)
+    _ = say(edit cave, names[who], line_for(before, step, offers.size)) catch refusal {
+      expect tended is none or refusal is :already_done
+      continue
+    }
+
     offered = if step is :accept(pick) {
       some(offers[offers.size - Int(pick) % 3 - 1])
     } else {
       none
     }
 
-    check_command(before, cave, names[who], offered)
+    check_command(before, cave, names[who], offered, tended)
+    check_purses(before, cave, names[who], tended, ledger.note(before, names[who], step))
     if step is :swap(mine, theirs) {
       offers.push((picked(cave, mine), cave.floor.spots[picked(cave, theirs)].shelf))
     }
   }
+}
+
+// The record that a wheel would have if its owner had given all of its care.
+fn without_tenders(take life: Life) -> Life {
+  life.care_today = Care { ..life.care_today, turned_by: none, washed_by: none }
+  for edit day in life.days {
+    day.care = Care { ..day.care, turned_by: none, washed_by: none }
+    for edit arrival in day.arrivals {
+      if arrival.source is :tenders_brush(_) { arrival.source = :brush }
+    }
+  }
+
+  life
+}
+
+fn with_next_tender(step: Step) -> Step {
+  :entrust(pick, tender, days, fee, may_wash) = step else return step
+  :entrust(pick, (tender + 1) % 3, days, fee, may_wash)
 }
 
 test "the same care gives the same grades, whoever gives it" (steps: List<(Third, Step)>) {
@@ -157,7 +243,7 @@ test "the same care gives the same grades, whoever gives it" (steps: List<(Third
 
     line = line_for(cave, step, offers_made)
     _ = say(edit cave, names[who], line) catch _ { continue }
-    _ = say(edit other, names[(who + 1) % 3], line)
+    _ = say(edit other, names[(who + 1) % 3], line_for(other, with_next_tender(step), offers_made))
     if step is :swap(_, _) { offers_made += 1 }
   }
 
@@ -165,8 +251,8 @@ test "the same care gives the same grades, whoever gives it" (steps: List<(Third
   pass_nights(edit other, 9)
   expect cave.promises.size() == 0
   expect cave.presences() == other.presences()
-  expect cave.finished.all().values().map(wheel => (wheel.life, wheel.verdict))
-    == other.finished.all().values().map(wheel => (wheel.life, wheel.verdict))
+  expect cave.finished.all().values().map(wheel => (without_tenders(wheel.life), wheel.verdict))
+    == other.finished.all().values().map(wheel => (without_tenders(wheel.life), wheel.verdict))
 }
 
 fn answer(edit cave: State, maker: Name, line: Str) -> Text {
