@@ -154,7 +154,7 @@ fn brushes_have_sources(before: State, after: State) -> Bool {
     brush = new_maker?.brush else return true
     carried = old_maker?.brush else Molds {}
     comes_from(brush, carried) or before.floor.spots.any((wheel, spot) => {
-      after.lives.read(wheel, life => life.care_today) is some(care)
+      after.lives.get(wheel)?.care_today is some(care)
         and care.wash is not none
         and (care.washed_by else spot.owner) == name
         and before.lives.get(wheel) is some(was)

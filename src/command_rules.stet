@@ -6,15 +6,17 @@ import ./makers { Name }
 import ./molds { Molds }
 import ./protocol { Command }
 import ./state { State }
+import ./tending { Terms }
 
 pub spec fn is_allowed(cave: State, maker: Name, command: Command) -> Bool {
   match command {
     :make(_, shelf) => cave.floor.is_free(shelf)
       and cave.makers.row(maker) is some(member)
       and cave.floor.wheels_of(maker).size < if member.coins < 0 { 1 } else { 4 }
-    :turn(wheel) =>
-      owns(cave, maker, wheel) and cave.lives.row(wheel)?.care_today.is_turned == false
-    :wash(wheel) => owns(cave, maker, wheel) and cave.lives.row(wheel)?.care_today.wash is none
+    :turn(wheel) => (owns(cave, maker, wheel) or has_leave(cave, maker, command, wheel))
+      and cave.lives.row(wheel)?.care_today.is_turned == false
+    :wash(wheel) => (owns(cave, maker, wheel) or has_leave(cave, maker, command, wheel))
+      and cave.lives.row(wheel)?.care_today.wash is none
     :sample(wheel, _) | :scrub(wheel) => owns(cave, maker, wheel)
     :rinse => true
     :move(wheel, shelf) => owns(cave, maker, wheel) and cave.floor.is_free(shelf)
@@ -46,8 +48,40 @@ pub spec fn is_allowed(cave: State, maker: Name, command: Command) -> Bool {
   }
 }
 
-spec fn owns(cave: State, maker: Name, wheel: WheelId) -> Bool {
+pub spec fn owns(cave: State, maker: Name, wheel: WheelId) -> Bool {
   cave.floor.spots.get(wheel)?.owner == maker
+}
+
+// Whether the command is a chore on `wheel` that its terms let this member do today.
+pub spec fn has_leave(cave: State, maker: Name, command: Command, wheel: WheelId) -> Bool {
+  cave.terms(wheel) is some(terms)
+    and cave.floor.spots.has(wheel)
+    and terms.tender == maker
+    and cave.today <= terms.last_day
+    and (command == :turn(wheel) or (command == :wash(wheel) and terms.may_wash))
+}
+
+pub spec fn terms_after(before: State, command: Command, wheel: WheelId) -> Terms? {
+  match command {
+    :entrust(named, name, last_day, fee, may_wash) if named == wheel => Terms {
+      tender: try Name.of(name),
+      last_day,
+      fee: try tending.Fee.of(fee),
+      may_wash,
+    }
+    :release(named) | :sell(named) if named == wheel => none
+    else => before.terms(wheel)
+  }
+}
+
+// What `member` gains when `maker` does a chore on `wheel`.
+pub spec fn gain_from_chore(before: State, maker: Name, wheel: WheelId, member: Name) -> Int {
+  care = before.lives.row(wheel)?.care_today else return 0
+  is_first = care.turned_by is none and care.washed_by is none
+  if owns(before, maker, wheel) or not is_first { return 0 }
+
+  fee = before.terms(wheel)?.fee else 0
+  if member == maker { fee } else if owns(before, member, wheel) { -fee } else { 0 }
 }
 
 pub spec fn promise_after(before: State, command: Command, wheel: WheelId) -> Promise? {

@@ -25,11 +25,17 @@ pub fn run(edit state: State, maker: Name, command: Command) -> Text {
   // A command is refused only for the reasons that the rules give.
   claim succeeds == command_rules.is_allowed(before, maker, command)
 
-  // It acts on the wheel, style, day, shelf or offer that it names, and leaves every other promise,
-  // spot, board, offer and brush as it was.
+  // It acts on the wheel, style, day, shelf, offer or terms that it names, and leaves all other
+  // promises, terms, spots, boards, offers and brushes as they were.
   claim if succeeds {
     every wheel: WheelId {
       state.promises.row(wheel) == command_rules.promise_after(before, command, wheel)
+    }
+  }
+
+  claim if succeeds {
+    every wheel: WheelId {
+      state.terms(wheel) == command_rules.terms_after(before, command, wheel)
     }
   }
 
@@ -56,8 +62,8 @@ pub fn run(edit state: State, maker: Name, command: Command) -> Text {
     command_rules.has_other_effects(before, state, maker, command)
   }
 
-  // A record gets just the care that the command names, and a new one just its starter and its
-  // date.
+  // A record gets just the care that the command names, under the member's name unless it's their
+  // wheel. A new one gets just its starter and its date.
   claim if succeeds {
     every wheel: WheelId {
       match before.lives.row(wheel) {
@@ -69,6 +75,7 @@ pub fn run(edit state: State, maker: Name, command: Command) -> Text {
             wheel,
             command,
             before.makers.row(maker)?.brush,
+            if command_rules.owns(before, maker, wheel) { none } else { some(maker) },
           )
         none => if state.lives.row(wheel) is some(life) {
           command is :make(culture, _) and life == Life { culture, made_on: before.today }
@@ -77,11 +84,13 @@ pub fn run(edit state: State, maker: Name, command: Command) -> Text {
     }
   }
 
-  // Nothing of another member's is touched, except that accepting their offer moves their wheel.
+  // Nothing of another member's is touched, except that accepting their offer moves their wheel,
+  // and a chore that they allowed goes in its record.
   claim if succeeds {
     every wheel, spot in before.floor.spots {
       if spot.owner != maker {
-        state.lives.row(wheel) == before.lives.row(wheel)
+        (state.lives.row(wheel) == before.lives.row(wheel)
+            or command_rules.has_leave(before, maker, command, wheel))
           and state.promises.row(wheel) == before.promises.row(wheel)
           and state.board(spot.shelf) == before.board(spot.shelf)
           and state.floor.spots.get(wheel) is some(now)
@@ -92,9 +101,36 @@ pub fn run(edit state: State, maker: Name, command: Command) -> Text {
 
   claim if succeeds {
     every other: Name {
+      other == maker or state.makers.row(other)?.brush == before.makers.row(other)?.brush
+    }
+  }
+
+  // Another member's purse changes only as their wheel gets its first chore of the day from a
+  // tender. No command takes that chore out of the record, so they can't be charged twice.
+  claim if succeeds {
+    every other: Name {
       other == maker
-        or (state.makers.row(other)?.coins == before.makers.row(other)?.coins
-          and state.makers.row(other)?.brush == before.makers.row(other)?.brush)
+        or state.makers.row(other)?.coins == before.makers.row(other)?.coins
+        or (command is :turn(wheel) | :wash(wheel)
+          and command_rules.owns(before, other, wheel)
+          and not has_tenders_chore(before.lives.row(wheel))
+          and has_tenders_chore(state.lives.row(wheel)))
+    }
+  }
+
+  claim if succeeds {
+    every wheel: WheelId {
+      if has_tenders_chore(before.lives.row(wheel)) { has_tenders_chore(state.record(wheel)) }
+    }
+  }
+
+  // A chore moves the fee that's due from owner to tender, and no other coins.
+  claim if succeeds and command is :turn(wheel) | :wash(wheel) {
+    every member: Name {
+      if before.makers.row(member) is some(was) {
+        state.makers.row(member) is some(now)
+          and now.coins - was.coins == command_rules.gain_from_chore(before, maker, wheel, member)
+      }
     }
   }
 
@@ -186,21 +222,28 @@ pub fn run(edit state: State, maker: Name, command: Command) -> Text {
   }
 }
 
-// Of the member who gives the care, only their brush counts.
+// Of the member who gives the care, only their brush counts. A tender's name is noted.
 spec fn is_care_given(
   was: Care,
   now: Care,
   wheel: WheelId,
   command: Command,
   brush: Molds?,
+  tender: Name?,
 ) -> Bool {
   match command {
-    :turn(named) if named == wheel => now == Care { ..was, is_turned: true }
+    :turn(named) if named == wheel => now == Care { ..was, is_turned: true, turned_by: tender }
     :sample(named, _) if named == wheel => now == Care { ..was, is_sampled: true }
     :wash(named) if named == wheel => brush is some(carried)
-      and now == Care { ..was, wash: carried.share(25) }
+      and now == Care { ..was, wash: carried.share(25), washed_by: tender }
     else => now == was
   }
+}
+
+spec fn has_tenders_chore(life: Life?) -> Bool {
+  care = life?.care_today else return false
+  (care.is_turned and care.turned_by is not none)
+    or (care.wash is not none and care.washed_by is not none)
 }
 
 // Whether this command accepts an offer to put `wheel` at `now`.

@@ -1,7 +1,7 @@
 // A wheel's grade. It's worked out from the wheel's record and a style, and nothing else is given
 // to this module, so it can't depend on the owner.
 import ./layout { Percent }
-import ./life { Condition, Life }
+import ./life { Condition, Life, age_alike }
 import ./molds { Cover, Mold }
 import ./styles { Style }
 
@@ -56,4 +56,14 @@ pub proof fn fresh_curd_is_worthless(life: Life, style: Style) {
   require life.days.is_empty()
 
   claim score(life, style) == 0
+}
+
+pub proof fn tenders_make_no_difference(life: Life, other: Life, style: Style) {
+  require life.is_like(other)
+
+  claim if life.mornings() returns _ and other.mornings() returns _ {
+    faults(life, style) == faults(other, style)
+  }
+
+  age_alike(life, other, life.days.size)
 }

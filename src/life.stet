@@ -103,7 +103,9 @@ pub fn Life.condition(self) -> Condition {
 // The condition on each morning, from the day that it was made until today.
 pub fn Life.mornings(self) -> List<Condition> {
   claim result.size == @days.size + 1 and result[0] == fresh_wheel(@culture)
-  claim every at, day in @days { result[at + 1] == result[at].after(day) }
+  claim every at, day in @days {
+    result[at].after(day) returns _ and result[at + 1] == result[at].after(day)
+  }
 
   var mornings: List<Condition> = [fresh_wheel(@culture)]
   for at, day in @days { mornings.push(mornings[at].after(day)) }
@@ -138,8 +140,14 @@ fn Day.spores(self) -> Molds {
     if result.of(mold) > 0 { @brings(mold) }
   }
 
+  claim result == settled(@doses())
+
   var spores = Molds {}
-  for arrival in @arrivals { spores = spores.crowded_with(arrival.spores) }
+  for at, arrival in @arrivals {
+    invariant spores == settled(@doses()[..at])
+
+    spores = spores.crowded_with(arrival.spores)
+  }
 
   spores
 }
@@ -169,4 +177,49 @@ pub fn Life.wants_turning(self) -> Bool {
   condition = @condition()
   is_due = condition.nights_unturned >= nights_between_turns and condition.softness() > 0
   is_due and not @care_today.is_turned
+}
+
+// ## Who gave the care
+
+spec fn Day.doses(self) -> [Molds] { @arrivals.map(arrival => arrival.spores) }
+
+spec fn settled(doses: [Molds]) -> Molds {
+  last = doses.last() else return Molds {}
+  settled(doses[..doses.size - 1]).crowded_with(last)
+}
+
+spec fn Care.is_like(self, other: Care) -> Bool {
+  @is_turned == other.is_turned and @wash == other.wash and @is_sampled == other.is_sampled
+}
+
+spec fn Day.is_like(self, other: Day) -> Bool {
+  @care.is_like(other.care) and @climate == other.climate and @doses() == other.doses()
+}
+
+// Whether two wheels had the same care, air and spores, whoever and wherever those came from.
+pub spec fn Life.is_like(self, other: Life) -> Bool {
+  @culture == other.culture
+    and @care_today.is_like(other.care_today)
+    and @days.size == other.days.size
+    and every at, day in @days { day.is_like(other.days[at]) }
+}
+
+pub proof fn age_alike(life: Life, other: Life, nights: Int) {
+  require life.is_like(other) and 0 <= nights <= life.days.size
+
+  claim life.mornings()[nights] == other.mornings()[nights]
+    and life.days[..nights].count(day => day.care.is_sampled)
+      == other.days[..nights].count(day => day.care.is_sampled)
+
+  if nights > 0 and life.mornings() returns mornings {
+    last = nights - 1
+    age_alike(life, other, last)
+    spend_a_night_alike(mornings[last], life.days[last], other.days[last])
+  }
+}
+
+proof fn spend_a_night_alike(condition: Condition, day: Day, other: Day) {
+  require day.is_like(other)
+
+  claim condition.after(day) == condition.after(other)
 }

@@ -37,6 +37,14 @@ pub fn pass(edit state: State) {
   claim every wheel, spot in state.floor.spots { before.floor.spots.get(wheel) == spot }
   claim state.today == before.today + 1
 
+  // A wheel that stays keeps its terms, unless this was their last day.
+  claim every wheel: WheelId {
+    if state.lives.row(wheel) is not none {
+      was = before.terms(wheel)
+      state.terms(wheel) == if was?.last_day == before.today { none } else { was }
+    }
+  }
+
   // All wheels meet the cave as it was at dusk, so the order that they're taken in doesn't matter.
   dusk = state.presences()
   age_wheels(edit state, dusk)

@@ -224,7 +224,9 @@ pub spec fn State.has_only_judged(self, before: State) -> Bool {
     and every wheel, spot in @floor.spots { before.floor.spots.get(wheel) == spot }
     and every wheel: WheelId {
       if @lives.row(wheel) is not none {
-        before.lives.row(wheel) is not none and @promises.row(wheel) == before.promises.row(wheel)
+        before.lives.row(wheel) is not none
+          and @promises.row(wheel) == before.promises.row(wheel)
+          and @arrangements.row(wheel) == before.arrangements.row(wheel)
       }
     }
     and every wheel: WheelId {
