@@ -51,6 +51,7 @@ class Player:
 NAMES = [f"maker{letter}" for letter in "abcdefghijklmnopqr"]
 SHELVES = [f"{row}{bay}" for row in "ABCDEF" for bay in range(1, 13)]
 CULTURES = ["white", "blue", "red", "grey", "plain"]
+FEE = 3
 
 
 def claim_shelves(player):
@@ -71,6 +72,16 @@ def tend_to_the_end(player, wheels):
         time.sleep(0.2)
 
 
+def tend_for_everyone(players, wheels):
+    """The first member turns and washes all the others' wheels, for today only."""
+    for player, own in zip(players[1:], wheels[1:]):
+        for wheel in own:
+            assert " may turn and wash " in player.say(f"entrust {wheel} {NAMES[0]} 1 {FEE} wash")
+            assert f"pays you {FEE} coins" in players[0].say(f"turn {wheel}")
+            assert re.fullmatch(r"You wash .*\n", players[0].say(f"wash {wheel}"))
+    assert players[0].say("status").count(" may turn and wash ") == len(SHELVES) - 4
+
+
 with ThreadPoolExecutor(len(NAMES)) as pool:
     with Server("--day", "8760h"):
         players = list(pool.map(lambda name: Player("join", name), NAMES))
@@ -80,6 +91,7 @@ with ThreadPoolExecutor(len(NAMES)) as pool:
         assert players[1].say(f"accept {offer[1]}").startswith("Swapped")
         for player, own in zip(players, wheels):
             assert "is promised" in player.say(f"promise {own[0]} harlequin 56")
+        tend_for_everyone(players, wheels)
         full_map = players[0].say("map")
 
     # Leaving that block killed the server.
@@ -94,10 +106,11 @@ with ThreadPoolExecutor(len(NAMES)) as pool:
             assert all("What shaped it:\n  Day" in report for report in reports)
             assert "at the Carnival" in reports[0] and "aged 60 days" in reports[1]
 
-            # The purse is the first 100 coins and the earnings, less the milk and the rent.
+            # The purse is the first 100 coins, the earnings and the fees, less the milk and the rent.
             earned = sum(int(re.search(r"for (\d+) coin", report)[1]) for report in reports)
             nights = sum(int(re.search(r"aged (\d+) day", report)[1]) for report in reports)
-            assert f"You have {100 + earned - 40 - nights} coin" in player.say("status")
+            fees = FEE * (len(SHELVES) - 4 if player is players[0] else -4)
+            assert f"You have {100 + earned + fees - 40 - nights} coin" in player.say("status")
 
         server.terminate()
         assert server.wait(10) == 0
