@@ -143,11 +143,7 @@ fn Day.spores(self) -> Molds {
   claim result == settled(@doses())
 
   var spores = Molds {}
-  for at, arrival in @arrivals {
-    invariant spores == settled(@doses()[..at])
-
-    spores = spores.crowded_with(arrival.spores)
-  }
+  for arrival in @arrivals { spores = spores.crowded_with(arrival.spores) }
 
   spores
 }
