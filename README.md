@@ -37,14 +37,23 @@ A mold gets at most two sources in a report: what first brought it, and what bro
 
 A reply ends with an empty line, and a refusal begins with `No:`. A line that begins with `*` is news, such as a dawn or an offer, and comes between replies.
 
+### Going away
+
+    entrust 1 bo 13 2
+
+That makes bo the tender of your #1, at once and through day 13, for 2 coins a day. He may `turn` it, and if you end the line with `wash`, he may also `wash` it, with his own brush and whatever mold is on it. The last day can be from today to 60 days ahead, and the fee from 0 to 10 coins.
+
+You pay at his first chore of the day on that wheel, even if that puts you in debt, and a day with no chore costs nothing. The diary shows what he did, and `look` and `status` show the terms. The wheel is still yours to handle. Entrust it again to change the terms or the tender, or either of you can end them with `release 1`.
+
 ## What's proved
 
-- **Grades.** Every verdict that's saved has the grade that the wheel's record gives, as the style that was promised to the fair or, at market, the one that pays best. A night writes the same records whoever owns the wheels. A command records just the care that it names, and of the member who gives it, only their brush counts. No past day is ever rewritten.
+- **Grades.** Every verdict that's saved has the grade that the wheel's record gives, as the style that was promised to the fair or, at market, the one that pays best. A night writes the same records whoever owns the wheels. A command records just the care that it names, with the brush of the member who gives it, and their name if they aren't the owner. Two records with the same starter, care, air and spores get the same marks, whoever's names are in them. No past day is ever rewritten.
 - **Mold.** A rind has no mold but its starter and those whose arrival is in its record. No command and no night can save mold without a source:
-  - Each arrival in a new day's record comes from the wheel's own board, a wheel next to it or that day's wash, which had at least that much.
-  - A wash leaves only what was on its owner's brush, and a brush gains only what's on the rind that it washes.
+  - Each arrival in a new day's record comes from the wheel's own board, a wheel next to it or the brush of that day's washer, which had at least that much.
+  - A wash leaves only what was on the washer's brush, and a brush gains only what's on the rind that it washes.
   - A board gains only what's on the rind that lay on it overnight. Only the damp corners' boards begin with mold.
-- **Your own wheels.** Another member's command can't change your purse or your brush, or a wheel of yours, its promise or its board, except to move it by accepting your offer. A night moves no wheel to another shelf, and no wheel ever changes hands.
+- **Your own wheels.** Another member's command can't change your purse or your brush, or a wheel of yours, its promise or its board, except to move it by accepting your offer, or to do a chore that today's terms allow and take the fee. A night moves no wheel to another shelf, and no wheel ever changes hands.
+- **Tenders.** A wheel's terms are just those that its owner last set. While it's in the cave, they end only by a release or at the dawn after their last day. The day's first chore by a tender moves exactly the fee from owner to tender, and no other chore moves any coins, whatever has become of the terms since.
 - **Commands.** A command is refused exactly when the rules in src/command_rules.stet say so. A promise, for one, stops only a sale or a second promise. Otherwise it acts on the wheel, shelf, style, day or offer that it names, and leaves every other promise, board and wheel's place as it was. Only a wash or a rinse changes a brush, and no command ends an offer unless it declines or replaces it, or takes one of its wheels from its shelf.
 - **Verdicts in your news.** No command removes or changes a verdict's notice. A new notice can push out only one of the same member's, and of the same kind.
 - **Shelves.** Each wheel in the cave has one shelf, and no shelf holds two. Its owner can move it to any free shelf, and that moves no other wheel.
@@ -62,7 +71,7 @@ Every change is checked before it's saved, by the rules in src/state.stet. Those
 - a record would fall behind the calendar or run ahead of it;
 - a promise would end anywhere but at that fair, as that style, or still be open once its fair has come or its wheel has gone;
 - a verdict's coins, or its best in show, aren't what the scores earn;
-- a purse would change by anything but its owner's verdicts, milk and rent.
+- a purse would change by anything but its owner's verdicts, milk, rent and tenders' fees.
 
 That no real command or night is refused by these is only tested. A night that was refused would be logged and tried again, and the day wouldn't end meanwhile.
 
@@ -70,10 +79,11 @@ That no real command or night is refused by these is only tested. A night that w
 
 - That a line is read as the right command, and acts as the member who signed in.
 - That a command's reply says what it did, that a sample is held against the right style, and that a member's wheels are counted rightly for the limit on shelves.
+- That `look`, `status`, the diary, the dawn reminder and the notices tell of terms and tenders as they should, and that terms end when a night sends their wheel out.
 - That a night sends a wheel to market only once it's 60 days old.
 - That the judges' report puts each period into true words and dates, gives the count and cost of the other sags, mentions cracks if there were any, and picks the right sources for each mold.
 - The climate, that molds do spread and how they grow, the marks, the ribbons, and that each style's recipe works.
 - That no reply depends on a password's hash, and that no password is logged or sent back. The compiler also lets only the sign-in code ask for a hash.
 - That `news` has a member's latest 20 verdicts and 20 other notices, in order, and that each notice has the right kind, even one from an older cave.
-- Signing in, the limits on joins and offers, and players who act at once.
-- That a confirmed change survives a crash or a power loss. A swap, a sale, and a night with its rent, fair and prize each go through a simulated failure at every step of their saves.
+- Signing in, the limits on joins, offers and entrusting, and players who act at once.
+- That a confirmed change survives a crash or a power loss. A swap, a sale, a chore with its fee, and a night with its rent, fair and prize each go through a simulated failure at every step of their saves.
