@@ -1,5 +1,8 @@
 # Notes
 
+## Open questions
+- **Should an offer keep its number when it goes with its wheel?** The ticket doesn't say. Here it gets a new one. A move sends no notice, so otherwise a member who read "on F5" and said `accept 1` could land on any shelf that the wheel had since been carried to, which breaks rule 3. The cost is that the number in their notice stops working, and they have to look at `offers`.
+
 ## Rules that must always hold
 1. My cheese's grade follows from its recorded conditions and care. Whose it is makes no difference, and the same care with the same spores earns the same grade, whoever gave it.
 2. Mold reaches my wheel only from a real source: its own starter culture, a neighbor's rind, the board under it, or a brush that picked it up.
@@ -10,6 +13,8 @@
 7. Whatever the server has confirmed is still there after a crash, and a saved cave opens with its grades and diaries unchanged.
 8. Nothing that another member does can push a verdict out of my `news`.
 9. A fee only moves coins from owner to tender, at the rate that I set, for a chore really done, and at most once a day for a wheel.
+10. A move shifts only the wheel that I name, and a wheel has at most one offer out.
+11. `offers` and `status` always show where both wheels of an offer are now.
 
 ## Other rules
 - Anyone may join, with no invitation, and nothing ties an account to a person. The cave is for a group whose members trust each other.
@@ -25,7 +30,8 @@
 - Air carries mold and moisture to the four shelves beside a wheel. It carries most mold toward the back.
 - Mold on a board fades, except in the damp corners (A11, A12, F11 and F12), whose boards begin with wild grey. Each member has their own brush, which keeps its mold until it's rinsed.
 - A swap trades shelves, and not owners.
-- A wheel has one offer out at a time. Either side may decline it, and it lapses, with no notice, if either wheel leaves its shelf. Promised wheels can be moved and swapped.
+- A wheel's new offer replaces its last. Either side may decline an offer. It lapses, with no notice, if the wheel that it asks for is moved, or if either wheel is swapped or leaves the cave. Promised wheels can be moved and swapped.
+- When a wheel is moved, its own offer goes with it, and takes the next number as a new offer would. An earlier number can't be accepted or declined, even if the wheel comes back. A move sends no notice, and doesn't count toward the limit on offers.
 - A wheel has one tender, who isn't asked first, and new terms replace the old. A member may tend any number of wheels. The owner keeps every right to the wheel, its rent and its prize.
 - `entrust` is refused for the wheel, then the name, then the day, then the fee. As with `swap`, a spent limit on offers comes before them all.
 - Terms end, with no notice, at the dawn after their last day or when the wheel leaves the cave. They outlast moves, swaps and promises.
