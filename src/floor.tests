@@ -1,4 +1,4 @@
-import ./play { new_cave, play, say }
+import ./play { new_cave, play, reply, say }
 import ./state { State }
 
 // Ann has offered to trade her #1 on A1 with Bo's #2 on F12. Cy has #3 on C6.
@@ -47,4 +47,24 @@ test "nobody can change the terms under an offer that the other has read" {
   }
 
   expect say(edit cave, "bo", "accept 1") fails :no_such_offer
+}
+
+// ## Moving a wheel that's in an offer
+
+const no_offers = "You have no open offers."
+const not_open = "No: no such offer is open to you. See `offers`."
+
+// Cy has offered to trade his #2 on F5 with Ann's #1 on C6.
+fn cave_with_cys_offer() -> State {
+  var cave = new_cave()
+  play(edit cave, "ann", ["make white c6"])
+  play(edit cave, "cy", ["make blue f5", "swap 2 1"])
+  cave
+}
+
+test "an offer lapses when the wheel that it asks for is moved" {
+  var cave = cave_with_cys_offer()
+  expect say(edit cave, "ann", "move 1 c7") == "You carry #1 to C7."
+  expect say(edit cave, each("ann", "cy"), "offers") == no_offers
+  expect reply(edit cave, "ann", "accept 1") == not_open
 }

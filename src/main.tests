@@ -301,7 +301,7 @@ test "whatever fails, a chore is saved with its fee, and trying again doesn't pa
 
     _ = knock("again", "login bo curds-and-whey")
     retry = send("again", "turn 1")
-    was_saved = retry == "No: you've done that to this wheel today."
+    was_saved = retry == "No: that's been done to this wheel today."
     expect was_saved or (retry.contains("pays you") and not answer.contains("pays you"))
     expect send("again", "standings").words().list() == ["1", "bo", "103", "2", "ann", "87"]
     expect send("again", "diary 1").ends_with("turned by bo")

@@ -26,13 +26,18 @@ pub fn say(edit cave: State, maker: Name, line: Str) -> Text {
     :query(query) => views.show(cave, maker, query)
     :command(command) => {
       var draft = copy cave
-      reply = commands.run(edit draft, maker, command)
+      text = commands.run(edit draft, maker, command)
       expect broken_rule(cave, draft) is none
       cave = draft
-      reply
+      text
     }
     :quit => ""
   }
+}
+
+// The reply as a member reads it, even if it's a refusal.
+pub fn reply(edit cave: State, maker: Name, line: Str) -> Text {
+  say(edit cave, maker, line) catch refusal { "No: {refusal.explanation()}" }
 }
 
 pub fn play(edit cave: State, maker: Name, lines: [Str]) {

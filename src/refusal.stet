@@ -47,7 +47,7 @@ pub fn Refusal.explanation(self) -> Text {
     :not_your_wheel => "that wheel isn't yours."
     :shelf_taken => "there's already a wheel on that shelf."
     :no_more_shelves => "you may rent {makers.max_shelves} shelves, or one while you're in debt."
-    :already_done => "you've done that to this wheel today."
+    :already_done => "that's been done to this wheel today."
     :too_fresh => "a wheel has to spend a night in the cave first."
     :promised => "that wheel is promised to a fair, and a promise is binding."
     :no_such_fair => "there's no fair on that day. See `fairs`."
@@ -55,7 +55,7 @@ pub fn Refusal.explanation(self) -> Text {
     :fair_too_late => "that wheel would be too old by then."
     :both_are_yours => "both wheels are yours. Use `move`."
     :too_many_offers => "you've made a lot of offers. Wait a minute."
-    :no_such_offer => "no such offer is open to you. One lapses when either wheel moves."
+    :no_such_offer => "no such offer is open to you. See `offers`."
     :no_such_tender => "there's no other member of that name."
     :bad_last_day => "the last day must be from today to {tending.max_days_ahead} days ahead."
     :bad_fee => "a fee is 0 to {tending.max_fee} coins."

@@ -1,12 +1,7 @@
 import ./molds { Molds }
 import ./news
-import ./play { new_cave, pass_nights, play, say }
+import ./play { new_cave, pass_nights, play, reply, say }
 import ./state { State }
-
-// The reply as a member reads it, even if it's a refusal.
-fn reply(edit cave: State, maker: Name, line: Str) -> Text {
-  say(edit cave, maker, line) catch refusal { "No: {refusal.explanation()}" }
-}
 
 fn last_line(edit cave: State, maker: Name, line: Str) -> Text {
   say(edit cave, maker, line).lines().last() else ""
@@ -196,6 +191,20 @@ test "the judges count each member's brush as a separate source" {
 
   expect say(edit cave, "ann", "sell 1").lines().filter(line => line.contains(" came "))
     == ["  Day 2: stray blue came on bo's brush."]
+}
+
+test "a chore that's been done today is refused in the same words, whoever did it" {
+  done = "No: that's been done to this wheel today."
+  var cave = new_cave()
+  play(edit cave, "ann", ["make white c6"])
+  play(edit cave, "cy", ["make blue f5", "swap 2 1"])
+  play(edit cave, "ann", ["entrust 1 bo 5 0 wash"])
+  play(edit cave, "bo", ["turn 1"])
+  expect reply(edit cave, "ann", "turn 1") == done
+  expect reply(edit cave, "bo", "turn 1") == done
+  play(edit cave, "ann", ["wash 1"])
+  expect reply(edit cave, "bo", "wash 1") == done
+  expect diary(edit cave, 1) == ["1 turned by bo, washed"]
 }
 
 // ## Pay
