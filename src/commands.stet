@@ -179,8 +179,9 @@ pub fn run(edit state: State, maker: Name, command: Command) -> Text {
       "You scrub the board of {shelf} clean, and set #{wheel} back on it."
     }
     :move(wheel, shelf) => {
-      state.floor.move(maker, wheel, shelf)
-      "You carry #{wheel} to {shelf}."
+      reply = "You carry #{wheel} to {shelf}."
+      offer = state.floor.move(maker, wheel, shelf) else return reply
+      "{reply}\nYour offer to {offer.to.spot.owner} goes with it."
     }
     :swap(mine, theirs) => {
       offer = state.floor.offer(maker, mine, theirs)

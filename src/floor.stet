@@ -15,7 +15,7 @@ pub type OfferId = distinct Int
 pub data Side { wheel: WheelId, spot: Spot }
 
 // The consent of `from`'s owner to trade just these two shelves. It lapses if either wheel leaves
-// its shelf.
+// its shelf, though a move of `from`'s wheel puts a new offer in its place.
 pub data Offer { id: OfferId, from: Side, to: Side }
 
 // A wheel has one Spot, so it's on exactly one shelf.
@@ -109,7 +109,9 @@ pub fn Floor.place(edit self, maker: Name, wheel: WheelId, shelf: Shelf) {
   @spots[wheel] = Spot { owner: maker, shelf }
 }
 
-pub fn Floor.move(edit self, maker: Name, wheel: WheelId, shelf: Shelf) {
+// If the wheel has an offer out, this makes it again from the new shelf, and returns it. It gets a
+// new number, so that a member who accepts the shelf that they read about can't be given another.
+pub fn Floor.move(edit self, maker: Name, wheel: WheelId, shelf: Shelf) -> Offer? {
   // Its owner can move a wheel to any free shelf, and nobody else can move it at all.
   claim succeeds == ((old @spots).get(wheel)?.owner == maker and (old self).is_free(shelf))
   claim if succeeds { @spots.get(wheel) == Spot { owner: maker, shelf } }
@@ -120,8 +122,10 @@ pub fn Floor.move(edit self, maker: Name, wheel: WheelId, shelf: Shelf) {
 
   _ = @own_shelf(maker, wheel)
   if @wheel_on(shelf) is not none { fail Refusal.shelf_taken }
+  asked_for = @offers.first_where(offer => offer.from.wheel == wheel)?.to.wheel
   @offers.retain(offer => not offer.involves(wheel))
   @spots[wheel] = Spot { owner: maker, shelf }
+  @offer(maker, wheel, try asked_for)
 }
 
 // Takes a wheel out of the cave, and returns its owner.

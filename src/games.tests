@@ -118,6 +118,67 @@ fn Ledger.note(edit self, before: State, maker: Name, step: Step) -> Int {
   if @days_paid.add((wheel, before.today)) { @terms[wheel].fee } else { 0 }
 }
 
+// An offer as it stood when it took its number. `shelf` is where `theirs` was then.
+type Proposal { mine: WheelId, theirs: WheelId, shelf: Shelf, is_open: Bool = true }
+
+// A plain model of offers, which goes by the commands that succeeded. Offer 1 comes first.
+type OfferBook { made: List<Proposal> = [] }
+
+fn OfferBook.accepted_by(self, step: Step) -> Proposal? {
+  :accept(pick) = step else return none
+  @made[@made.size - Int(pick) % 3 - 1]
+}
+
+fn OfferBook.close(edit self, is_ended: fn(Proposal) -> Bool) {
+  for edit offer in @made {
+    if is_ended(offer) { offer.is_open = false }
+  }
+}
+
+// Notes a step that succeeded, and left the cave as `after`.
+fn OfferBook.note(edit self, after: State, step: Step) {
+  if step is :swap(my_pick, their_pick) {
+    (mine, theirs) = (picked(after, my_pick), picked(after, their_pick))
+    @close(offer => offer.mine == mine)
+    @made.push(Proposal { mine, theirs, shelf: after.floor.spots[theirs].shelf })
+  }
+
+  if step is :move(pick, _, _) {
+    wheel = picked(after, pick)
+    carried = @made.filter(offer => offer.is_open and offer.mine == wheel)
+    @close(offer => offer.mine == wheel or offer.theirs == wheel)
+    @made += carried
+  }
+
+  if @accepted_by(step) is some(accepted) {
+    expect accepted.is_open
+    swapped = [accepted.mine, accepted.theirs]
+    @close(offer => swapped.has(offer.mine) or swapped.has(offer.theirs))
+  }
+
+  @close(offer => not after.floor.spots.has(offer.mine) or not after.floor.spots.has(offer.theirs))
+}
+
+// Each member is shown just their open offers, with both wheels where they are now.
+fn OfferBook.check(self, edit cave: State) {
+  for name in names {
+    var due = List<Text>()
+    for at, offer in @made {
+      if not offer.is_open { continue }
+      (from, to) = (cave.floor.spots[offer.mine], cave.floor.spots[offer.theirs])
+      if from.owner != name and to.owner != name { continue }
+      mine = "{from.owner}'s #{offer.mine} on {from.shelf}"
+      theirs = "{to.owner}'s #{offer.theirs} on {to.shelf}"
+      due.push("Offer {at + 1}: {mine} would trade shelves with {theirs}.")
+    }
+
+    for query in ["offers", "status"] {
+      shown = say(edit cave, name, query)
+      expect shown.lines().filter(line => line.starts_with("Offer ")).map(line => copy line) == due
+    }
+  }
+}
+
 // A command touches no wheel of another member's, except that an acceptance moves the one that
 // they offered to the shelf that they asked for, and a tender's chore goes in the record under the
 // tender's name. `offered` is that wheel and that shelf, and `tended` is the wheel of the chore.
@@ -171,7 +232,8 @@ fn check_purses(before: State, after: State, maker: Name, tended: WheelId?, fee:
   }
 }
 
-// Every game begins with a wheel for each member, a few days old. Two of them have tenders.
+// Every game begins with a wheel for each member, a few days old. Two of them have tenders, and two
+// have offers out.
 const opening: List<(Third, Step)> = [
   (0, :make(:white, 0, 0)),
   (1, :make(:blue, 1, 1)),
@@ -179,10 +241,12 @@ const opening: List<(Third, Step)> = [
   (0, :sleep(2)),
   (0, :entrust(0, 1, 2, 1, false)),
   (1, :entrust(1, 2, 2, 2, true)),
+  (0, :swap(0, 1)),
+  (1, :swap(1, 2)),
 ]
 
 test "mold has a source, and a wheel is touched only by consent" (steps: List<(Third, Step)>) {
-  var cave = new_cave(), offers = List<(WheelId, Shelf)>(), ledger = Ledger {}
+  var cave = new_cave(), offers = OfferBook {}, ledger = Ledger {}
   for (who, step) in opening + steps {
     if step is :sleep(more) {
       for _ in 0..=more {
@@ -194,22 +258,16 @@ test "mold has a source, and a wheel is touched only by consent" (steps: List<(T
 
     before = copy cave
     tended = ledger.tended_by(before, names[who], step)
-    _ = say(edit cave, names[who], line_for(before, step, offers.size)) catch refusal {
+    _ = say(edit cave, names[who], line_for(before, step, offers.made.size)) catch refusal {
       expect tended is none or refusal is :already_done
       continue
     }
 
-    offered = if step is :accept(pick) {
-      some(offers[offers.size - Int(pick) % 3 - 1])
-    } else {
-      none
-    }
-
+    offered = offers.accepted_by(step).map(offer => (offer.mine, offer.shelf))
     check_command(before, cave, names[who], offered, tended)
     check_purses(before, cave, names[who], tended, ledger.note(before, names[who], step))
-    if step is :swap(mine, theirs) {
-      offers.push((picked(cave, mine), cave.floor.spots[picked(cave, theirs)].shelf))
-    }
+    offers.note(cave, step)
+    offers.check(edit cave)
   }
 }
 
@@ -231,6 +289,10 @@ fn with_next_tender(step: Step) -> Step {
   :entrust(pick, (tender + 1) % 3, days, fee, may_wash)
 }
 
+fn has_numbered_an_offer(reply: Str) -> Bool {
+  reply.starts_with("Offer") or reply.ends_with("goes with it.")
+}
+
 test "the same care gives the same grades, whoever gives it" (steps: List<(Third, Step)>) {
   // In the second cave, each member takes another's part, and is far richer.
   var cave = new_cave(), other = new_cave(), offers_made = 0
@@ -242,9 +304,9 @@ test "the same care gives the same grades, whoever gives it" (steps: List<(Third
     }
 
     line = line_for(cave, step, offers_made)
-    _ = say(edit cave, names[who], line) catch _ { continue }
+    reply = say(edit cave, names[who], line) catch _ { continue }
     _ = say(edit other, names[(who + 1) % 3], line_for(other, with_next_tender(step), offers_made))
-    if step is :swap(_, _) { offers_made += 1 }
+    if has_numbered_an_offer(reply) { offers_made += 1 }
   }
 
   pass_nights(edit cave, 9)  // Every promise falls due in this time.
@@ -275,7 +337,7 @@ test "no reply or refusal depends on a password's hash" (steps: List<(Third, Ste
     line = line_for(cave, step, offers_made)
     reply = answer(edit cave, names[who], line)
     expect reply == answer(edit other, names[who], line)
-    if reply.starts_with("Offer") { offers_made += 1 }
+    if has_numbered_an_offer(reply) { offers_made += 1 }
   }
 
   for name in names {

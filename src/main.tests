@@ -224,6 +224,67 @@ fn status_of(name: Str, connection: Str) -> List<Text> {
   welcome.lines()[1..].map(line => line.words().list().join(" "))
 }
 
+// Cy offers to trade his #2 on F5 with Ann's #1 on C6.
+fn open_cys_offer() {
+  join(["ann", "bo", "cy"])
+  _ = send("ann", "make white c6")
+  for line in ["make blue f5", "swap 2 1"] { _ = send("cy", line) }
+  expect listen("ann") == "* {cys_offer(1, "F5")} To agree, `accept 1`.\n"
+}
+
+fn cys_offer(number: Int, shelf: Str) -> Text {
+  "Offer {number}: cy's #2 on {shelf} would trade shelves with ann's #1 on C6."
+}
+
+test "an offer that went with its wheel outlasts a restart" {
+  with_server(() => {
+    open_cys_offer()
+    _ = send("cy", "move 2 e5")
+
+    power_loss()
+    start([])
+    for name in ["ann", "cy"] {
+      expect status_of(name, "{name} again")[2..] == [cys_offer(2, "E5")]
+      expect send("{name} again", "offers") == cys_offer(2, "E5")
+    }
+
+    expect send("ann again", "news").lines().size == 1
+    _ = send("cy again", "move 2 f5")
+    expect send("ann again", "offers") == cys_offer(3, "F5")
+  })
+}
+
+test "whatever fails, a wheel and its offer move together, and a confirmed move is kept" {
+  with_server(() => {
+    open_cys_offer()
+    answer = simulate(() => send("cy", "move 2 e5"))
+
+    seen = status_of("cy", "again")
+    was_saved = seen[1].starts_with("#2 E5") and seen[2..] == [cys_offer(2, "E5")]
+    was_dropped = seen[1].starts_with("#2 F5") and seen[2..] == [cys_offer(1, "F5")]
+    expect was_saved or (was_dropped and not answer.contains("You carry"))
+  })
+}
+
+test "an offer goes with any number of moves, which don't count as offers" {
+  with_server(() => {
+    open_cys_offer()
+    expect send("cy", "move 2 c6") == "No: there's already a wheel on that shelf."
+    expect send("cy", "offers") == cys_offer(1, "F5")
+    for _ in 0..15 {
+      for shelf in ["E5", "E6"] {
+        expect send("cy", "move 2 {shelf}")
+          == "You carry #2 to {shelf}.\nYour offer to ann goes with it."
+      }
+    }
+
+    expect send("cy", "offers") == cys_offer(31, "E6")
+    expect listen("ann") == ""
+    expect send("cy", "make grey a1").starts_with("You press wheel #3")
+    expect send("cy", "swap 3 1").starts_with("Offer 32: ")
+  })
+}
+
 test "whatever fails, a night with its rent, fair and prize happens whole, and only once" {
   set_time_limit(120s)
   with_server(() => {
