@@ -129,6 +129,13 @@ pub spec fn board_after(before: State, command: Command, shelf: Shelf) -> Molds 
   if is_scrubbed { Molds {} } else { before.board(shelf) }
 }
 
+// Whether the command names this offer's two wheels, or moves one that was offered for the other.
+pub spec fn makes_offer(before: State, command: Command, offer: Offer) -> Bool {
+  (mine, theirs) = (offer.from.wheel, offer.to.wheel)
+  command == :swap(mine, theirs)
+    or (command is :move(wheel, _) and wheel == mine and before.floor.has_offer(mine, theirs))
+}
+
 // Whether the command calls this offer off, replaces it, or takes one of its wheels from its shelf.
 pub spec fn ends_offer(after: State, command: Command, offer: Offer) -> Bool {
   command == :decline(offer.id)
@@ -140,9 +147,10 @@ pub spec fn ends_offer(after: State, command: Command, offer: Offer) -> Bool {
 pub spec fn has_other_effects(before: State, after: State, maker: Name, command: Command) -> Bool {
   match command {
     :rinse => after.makers.row(maker)?.brush == Molds {}
-    :swap(mine, theirs) => any offer in after.floor.offers {
-      offer.from.wheel == mine and offer.to.wheel == theirs
+    :move(wheel, _) => every offer in before.floor.offers {
+      if offer.from.wheel == wheel { after.floor.has_offer(wheel, offer.to.wheel) }
     }
+    :swap(mine, theirs) => after.floor.has_offer(mine, theirs)
     :decline(id) => every offer in after.floor.offers { offer.id != id }
     :sell(wheel) => after.finished.row(wheel) is some(sold)
       and before.lives.row(wheel) == sold.life

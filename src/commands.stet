@@ -135,11 +135,11 @@ pub fn run(edit state: State, maker: Name, command: Command) -> Text {
   }
 
   // An offer is only ever made by the owner of the wheel that's offered, for the two that they
-  // named.
+  // named. A move only makes it again for the same two.
   claim if succeeds {
     every offer in state.floor.offers {
       before.floor.offers.has(offer)
-        or (offer.from.spot.owner == maker and command == :swap(offer.from.wheel, offer.to.wheel))
+        or (offer.from.spot.owner == maker and command_rules.makes_offer(before, command, offer))
     }
   }
 

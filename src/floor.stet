@@ -37,6 +37,21 @@ pub type Floor {
       and @spots.get(offer.to.wheel) == offer.to.spot
   }
 
+  // A wheel has at most one offer out, and no two offers share a number.
+  // allow(slow-guard): there are no more offers than wheels.
+  claim every i in 0..@offers.size {
+    every j in 0..i {
+      @offers[i].from.wheel != @offers[j].from.wheel and @offers[i].id != @offers[j].id
+    }
+  }
+
+  // A number that a member has read never comes to stand for other terms.
+  claim every offer in @offers { Int(offer.id) <= @offers_made }
+  claim every method {
+    @offers_made >= old @offers_made
+      and every offer in @offers { (old @offers).has(offer) or Int(offer.id) > old @offers_made }
+  }
+
 pub Floor is store.Row
 
 pub fn Floor.new() -> Floor { Floor {} }
@@ -89,6 +104,10 @@ spec fn Floor.has_no_new_offers(self, before: Floor) -> Bool {
   every offer in @offers { before.offers.has(offer) }
 }
 
+pub spec fn Floor.has_offer(self, from: WheelId, to: WheelId) -> Bool {
+  any offer in @offers { offer.from.wheel == from and offer.to.wheel == to }
+}
+
 pub spec fn Floor.has_lapsed(self, offer: Offer) -> Bool {
   @spots.get(offer.from.wheel) != offer.from.spot or @spots.get(offer.to.wheel) != offer.to.spot
 }
@@ -117,8 +136,21 @@ pub fn Floor.move(edit self, maker: Name, wheel: WheelId, shelf: Shelf) -> Offer
   claim if succeeds { @spots.get(wheel) == Spot { owner: maker, shelf } }
   claim if fails { identical(self, old self) }
   claim @differs_only_at(old self, wheel)
-  claim @has_no_new_offers(old self)
   claim @drops_only_lapsed_offers(old self)
+
+  // The wheel's offer stays open to the same wheel, and no other offer appears.
+  claim if succeeds {
+    match result {
+      some(carried) => @offers.has(carried)
+        and carried.from.wheel == wheel
+        and (old self).has_offer(wheel, carried.to.wheel)
+      none => every offer in old @offers { offer.from.wheel != wheel }
+    }
+  }
+
+  claim if succeeds {
+    every offer in @offers { (old @offers).has(offer) or result == offer }
+  }
 
   _ = @own_shelf(maker, wheel)
   if @wheel_on(shelf) is not none { fail Refusal.shelf_taken }
