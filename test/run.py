@@ -82,6 +82,20 @@ def tend_for_everyone(players, wheels):
     assert players[0].say("status").count(" may turn and wash ") == len(SHELVES) - 4
 
 
+def move_among_offers(players):
+    """Each of 71 wheels has an offer out, and the last goes to and from the only free shelf."""
+    owners = [players[at // 4] for at in range(len(SHELVES) - 1)]
+    for owner, shelf in zip(owners, SHELVES):
+        assert owner.say(f"make plain {shelf}").startswith("You press")
+    for wheel, owner in enumerate(owners, 1):
+        assert owner.say(f"swap {wheel} {5 if wheel <= 4 else 1}").startswith(f"Offer {wheel}:")
+    for shelf in ["F12", "F11"] * 50:
+        assert owners[-1].say(f"move 71 {shelf}").endswith(f"to {NAMES[0]} goes with it.\n")
+        offers = players[0].say("offers")
+        assert offers.count("Offer ") == 71 and f"#71 on {shelf} would trade" in offers
+        assert players[0].say("status").endswith(offers)
+
+
 with ThreadPoolExecutor(len(NAMES)) as pool:
     with Server("--day", "8760h"):
         players = list(pool.map(lambda name: Player("join", name), NAMES))
@@ -114,3 +128,6 @@ with ThreadPoolExecutor(len(NAMES)) as pool:
 
         server.terminate()
         assert server.wait(10) == 0
+
+    with Server("--day", "8760h", "--data", "second-cave"):
+        move_among_offers(list(pool.map(lambda name: Player("join", name), NAMES)))
