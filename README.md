@@ -9,7 +9,7 @@ A game for several players, who age cheeses in one cellar of 72 shelves. It's co
 
 `--day` is how long a day in the cave lasts. A cheese takes 14 to 38 days, so `20s` suits one sitting and `6h` a slow game among friends. The cave is saved in the `--data` folder. Connections aren't encrypted, passwords included, so keep the server on a network that you trust, or behind a tunnel.
 
-Anyone who can reach the server may join, so the cave is for a group whose members trust each other. One person with 18 accounts could take every shelf.
+Anyone who can reach the server may join, so the cave is for a group whose members trust each other. One person with 18 accounts could take every shelf. And since a tender's fee is paid even by a member in debt, a spare account could pay its maker without end.
 
 ## Playing
 
@@ -37,6 +37,18 @@ A mold gets at most two sources in a report: what first brought it, and what bro
 
 A reply ends with an empty line, and a refusal begins with `No:`. A line that begins with `*` is news, such as a dawn or an offer, and comes between replies.
 
+### Swapping shelves
+
+`swap 2 1` offers to trade your #2's shelf for that of another member's #1. Nothing moves until they `accept` it, and either of you may `decline`. If you move your wheel while you wait, the offer goes with it:
+
+    move 2 e5
+    You carry #2 to E5.
+    Your offer to ann goes with it.
+
+A move sends no notice, so the offer gets a new number and the old one stops working. That way, ann can't accept the shelf that she read about and be given another. `offers` and `status` show you both the new number and shelf.
+
+Offers that others made for the wheel that you move lapse. So does any offer when either of its wheels is swapped or leaves the cave.
+
 ### Going away
 
     entrust 1 bo 13 2
@@ -58,6 +70,7 @@ You pay at his first chore of the day on that wheel, even if that puts you in de
 - **Verdicts in your news.** No command removes or changes a verdict's notice. A new notice can push out only one of the same member's, and of the same kind.
 - **Shelves.** Each wheel in the cave has one shelf, and no shelf holds two. Its owner can move it to any free shelf, and that moves no other wheel.
 - **Swaps.** A swap happens exactly when one wheel's owner accepts an open offer, which only the other's owner can have made. The two wheels trade the shelves that the offer named, and keep their owners. No other wheel moves, and the offer can't be used again.
+- **Offers.** A wheel has at most one offer out, and an open offer has the shelves that its two wheels are on now. When you move a wheel, its offer stays open to the same wheel, offers for it lapse, and no other appears. An offer's number never comes to stand for other wheels or shelves.
 - **The judges' periods.** Each one that they find is true of the record. A stay, a sag, a cracking or an overripening holds on every day of its period, and a spread has the cover at its two ends. A washing or a sampling runs from the first time to the last, and has the right count, though a wash on the day of a sale isn't counted. A mold came from the source that's named on the period's first and last days, and some of that mold was on the rind from then to the end. The points of the sags that they name, and of those that they only count, add up to the record's mark for shape.
 - **Fairs and prices.** A promise is valid exactly when it names a fair that's at least three days off and within the wheel's lifetime. A fair's verdict grades the wheel as the promised style, whatever the other entries scored. A prize and a market price are worked out as NOTES.md says, and other things being equal, a higher score never earns a smaller prize.
 - A wheel that hasn't spent a night in the cave scores nothing, and along each row the bare air gets damper, and no colder, toward the back.
@@ -80,10 +93,11 @@ That no real command or night is refused by these is only tested. A night that w
 - That a line is read as the right command, and acts as the member who signed in.
 - That a command's reply says what it did, that a sample is held against the right style, and that a member's wheels are counted rightly for the limit on shelves.
 - That `look`, `status`, the diary, the dawn reminder and the notices tell of terms and tenders as they should, and that terms end when a night sends their wheel out.
+- That `offers` and `status` list just a member's open offers, with the right numbers and shelves, and that a move sends no notice and doesn't count as an offer.
 - That a night sends a wheel to market only once it's 60 days old.
 - That the judges' report puts each period into true words and dates, gives the count and cost of the other sags, mentions cracks if there were any, and picks the right sources for each mold.
 - The climate, that molds do spread and how they grow, the marks, the ribbons, and that each style's recipe works.
 - That no reply depends on a password's hash, and that no password is logged or sent back. The compiler also lets only the sign-in code ask for a hash.
 - That `news` has a member's latest 20 verdicts and 20 other notices, in order, and that each notice has the right kind, even one from an older cave.
 - Signing in, the limits on joins, offers and entrusting, and players who act at once.
-- That a confirmed change survives a crash or a power loss. A swap, a sale, a chore with its fee, and a night with its rent, fair and prize each go through a simulated failure at every step of their saves.
+- That a confirmed change survives a crash or a power loss. A swap, a move with its offer, a sale, a chore with its fee, and a night with its rent, fair and prize each go through a simulated failure at every step of their saves.
