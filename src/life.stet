@@ -92,6 +92,7 @@ pub fn Life.condition(self) -> Condition {
 
   var condition = fresh_wheel(@culture)
   for at, day in @days {
+    // Each day begins in the condition that the record gives for its morning.
     invariant condition == @mornings()[at]
 
     condition = condition.after(day)
