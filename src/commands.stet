@@ -55,8 +55,6 @@ pub fn run(edit state: State, maker: Name, command: Command) -> Text {
     every offer in before.floor.offers {
       state.floor.offers.has(offer) or command_rules.ends_offer(state, command, offer)
     }
-  } by {
-    cases command
   }
 
   claim if succeeds and command is not :rinse | :wash(_) { state.has_same_brushes(before) }

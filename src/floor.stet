@@ -198,6 +198,7 @@ pub fn Floor.offer(edit self, maker: Name, mine: WheelId, theirs: WheelId) -> Of
       and every offer in @offers { offer == result or (old @offers).has(offer) }
   }
 
+  claim every offer in old @offers { @offers.has(offer) or offer.from.wheel == mine }
   claim if fails { identical(self, old self) }
   claim identical(@spots, old @spots)
 
@@ -256,6 +257,7 @@ pub fn Floor.decline(edit self, maker: Name, id: OfferId) -> Offer {
     every offer in @offers { offer.id != id }
   }
 
+  claim every offer in old @offers { @offers.has(offer) or offer.id == id }
   claim @has_no_new_offers(old self)
   claim identical(@spots, old @spots)
 
