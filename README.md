@@ -33,7 +33,7 @@ Here's part of the report on a wheel that had a blue neighbor:
       Days 1-11: stray blue came through the air from #5 on B6.
       Days 4-8: the white bloom spread from 20% to 83% of the rind.
 
-A mold gets at most two sources in a report: what first brought it, and what brought most after it last stopped showing. The diary (`diary 1`) has the rest.
+A mold gets at most two sources in a report: what brought most of it before it showed, and what brought most after it last stopped showing. The diary (`diary 1`) has the rest.
 
 A reply ends with an empty line, and a refusal begins with `No:`. A line that begins with `*` is news, such as a dawn or an offer, and comes between replies.
 
@@ -59,23 +59,33 @@ You pay at his first chore of the day on that wheel, even if that puts you in de
 
 ## What's proved
 
-- **Grades.** Every verdict that's saved has the grade that the wheel's record gives, as the style that was promised to the fair or, at market, the one that pays best. A night writes the same records whoever owns the wheels. A command records just the care that it names, with the brush of the member who gives it, and their name if they aren't the owner. Two records with the same starter, care, air and spores get the same marks, whoever's names are in them. No past day is ever rewritten.
+- **Grades.** A wheel's grade follows from its record. A fair grades it as the style that was promised, and the market as the style that pays best.
+  - Two wheels with the same starter, care, air and spores get the same marks, whoever owned or tended them.
+  - A night writes the same records whoever owns the wheels, and no past day is ever rewritten.
+  - The record gets just the care that was given, with the tender's name if a tender gave it.
 - **Mold.** A rind has no mold but its starter and those whose arrival is in its record. No command and no night can save mold without a source:
   - Each arrival in a new day's record comes from the wheel's own board, a wheel next to it or the brush of that day's washer, which had at least that much.
   - A wash leaves only what was on the washer's brush, and a brush gains only what's on the rind that it washes.
   - A board gains only what's on the rind that lay on it overnight. Only the damp corners' boards begin with mold.
-- **Your own wheels.** Another member's command can't change your purse or your brush, or a wheel of yours, its promise or its board, except to move it by accepting your offer, or to do a chore that today's terms allow and take the fee. A night moves no wheel to another shelf, and no wheel ever changes hands.
-- **Tenders.** A wheel's terms are just those that its owner last set. While it's in the cave, they end only by a release or at the dawn after their last day. The day's first chore by a tender moves exactly the fee from owner to tender, and no other chore moves any coins, whatever has become of the terms since.
-- **Commands.** A command is refused exactly when the rules in src/command_rules.stet say so. A promise, for one, stops only a sale or a second promise. Otherwise it acts on the wheel, shelf, style, day or offer that it names, and leaves every other promise, board and wheel's place as it was. Only a wash or a rinse changes a brush, and no command ends an offer unless it declines or replaces it, or takes one of its wheels from its shelf.
-- **Verdicts in your news.** No command removes or changes a verdict's notice. A new notice can push out only one of the same member's, and of the same kind.
+- **Your own wheels.** Another member can move your wheel by accepting your offer, or do a chore that today's terms allow and take the fee. Nothing else that they type changes your purse, your brush, or your wheel, its promise or its board. A night moves no wheel to another shelf, and no wheel in the cave changes hands.
+- **Tenders.** A wheel's terms are just those that its owner last set. While it's in the cave, they end only by a release or at the dawn after their last day. A wheel's first chore of the day by a tender moves exactly the fee from owner to tender. No other chore moves any coins, even if the terms or the tender change that day.
+- **Commands.** Apart from the limit on how fast you may offer or entrust, and the checks in the next section, a command is refused exactly when the rules in src/command_rules.stet say so. For example, promising a wheel stops only a sale or a second promise. A command that isn't refused acts on the wheel, shelf, style, day or offer that it names, and leaves every other promise, board and wheel's place as it was. Only a wash or a rinse changes a brush, and no command ends an offer unless it declines or replaces it, or takes one of its wheels from its shelf.
+- **Verdicts in your news.** No command removes or changes a verdict's notice. When a notice arrives, it can push out a verdict only if it's another verdict of yours.
 - **Shelves.** Each wheel in the cave has one shelf, and no shelf holds two. Its owner can move it to any free shelf, and that moves no other wheel.
-- **Swaps.** A swap happens exactly when one wheel's owner accepts an open offer, which only the other's owner can have made. The two wheels trade the shelves that the offer named, and keep their owners. No other wheel moves, and the offer can't be used again.
+- **Swaps.** No other member can offer your wheel, and a swap happens exactly when the owner of the wheel that's asked for accepts an open offer. The two wheels trade the shelves that the offer named, and keep their owners. No other wheel moves, and the offer can't be used again.
 - **Offers.** A wheel has at most one offer out, and an open offer has the shelves that its two wheels are on now. When you move a wheel, its offer stays open to the same wheel, offers for it lapse, and no other appears. An offer's number never comes to stand for other wheels or shelves.
-- **The judges' periods.** Each one that they find is true of the record. A stay, a sag, a cracking or an overripening holds on every day of its period, and a spread has the cover at its two ends. A washing or a sampling runs from the first time to the last, and has the right count, though a wash on the day of a sale isn't counted. A mold came from the source that's named on the period's first and last days, and some of that mold was on the rind from then to the end. The points of the sags that they name, and of those that they only count, add up to the record's mark for shape.
-- **Fairs and prices.** A promise is valid exactly when it names a fair that's at least three days off and within the wheel's lifetime. A fair's verdict grades the wheel as the promised style, whatever the other entries scored. A prize and a market price are worked out as NOTES.md says, and other things being equal, a higher score never earns a smaller prize.
+- **The judges' periods.** Each period under "What shaped it" is true of the record:
+  - If they say that a wheel sat on a shelf, sagged, cracked or was past its peak, that's so on every day of the period.
+  - A mold's spread gives its true cover at the start and the end of the period.
+  - Washing or sampling is dated from the first time to the last, and counted rightly. A wash on the day of a sale isn't counted.
+  - A source that they name brought that mold on the period's first and last days, and the rind had some from the first day on.
+  - The points for sags, named or only counted, add up to the mark for shape.
+- **Fairs and prices.** You can promise a wheel to just those fairs that are at least three days off, and at which it will be at most 60 days old. The other entries don't affect its grade. The formulas for a prize and a market price are those in NOTES.md, and other things being equal, a higher score never earns a smaller prize. That the wheel reaches its fair, and that you're paid the right sum, is checked as the server runs but isn't proved.
 - A wheel that hasn't spent a night in the cave scores nothing, and along each row the bare air gets damper, and no colder, toward the back.
 
-The proofs begin once a line has been read as a command from a member, and end before an answer is put into words. They say nothing of a call that panics, and they take the store's word for what it does with rows. They limit where mold can come from and what the judges can say. But they would also hold if no mold spread, no notice was sent and the judges spoke only of sags.
+The proofs begin once a line has been read as a command from a member, and end before an answer is put into words. They say nothing of code that crashes partway, and they assume that the storage library works. They limit where mold can come from and what the judges can say. But they would also hold if no mold spread, no notice was sent and the judges spoke only of sags.
+
+Who can make or end an offer is proved only for members' commands. It's only tested that a night makes no offer, and ends none unless one of its wheels leaves the cave.
 
 ## What's checked as it runs
 
