@@ -1,0 +1,63 @@
+import ./play { new_cave, pass_nights, play, say }
+import ./state { State }
+
+test "`styles` gives each recipe on one line, and then says where mold comes from" {
+  var cave = new_cave()
+  expect say(edit cave, "ann", "styles") == """
+    bloomy (up to 50 coins): rind 80% white; moisture 49%
+      White, in the middle of the cave, for 14 days.
+    blue (up to 70 coins): rind 80% blue; moisture 45%
+      Blue, at bay 4 or 5, for 21 days. Neighbors' damp and a sample help it.
+    washed (up to 70 coins): rind 80% red; moisture 53%
+      Red, toward the back, for 18 days. Wash it every third day.
+    tomme (up to 80 coins): rind 80% grey; moisture 47%
+      Grey, toward the back, for 26 days.
+    alpine (up to 110 coins): rind clean; moisture 35%
+      Plain, at bays 4 to 8, for 38 days. At 9 days old, move it to bay 1. Wash off strays.
+    marbled (up to 90 coins): rind 35% white and 35% blue; moisture 48%
+      Blue, at bays 4 to 8, for 18 days, with a new white wheel one bay nearer the door.
+    harlequin (up to 120 coins): rind 20% white, 20% red and 20% grey; moisture 51%
+      Red, at bay 6 or 7, for 20 days, with a new grey wheel one bay nearer the door and a new white one a bay further back. Wash it on its first day only.
+    Mold blows toward the back, and also comes from boards and brushes.
+    Every wheel needs turning. Warmer shelves ripen it sooner, and drier ones firm it.
+    Milk costs 10 coins, and a shelf 1 a night. At 60 days old, a wheel goes to market.
+    """
+}
+
+// Ann turns #1 on day 1, and on every third day after.
+fn age(edit cave: State, nights: Int) {
+  for _ in 0..nights {
+    if cave.today % 3 == 1 { play(edit cave, "ann", ["turn 1"]) }
+    pass_nights(edit cave, 1)
+  }
+}
+
+test "a red wheel between a grey one and a white one sells as harlequin" {
+  (bay, score, coins) = each((7, 99, 118), (6, 81, 97))
+  var cave = new_cave()
+  play(edit cave, "ann", ["make red c{bay}"])
+  play(edit cave, "bo", ["make grey c{bay - 1}", "make white c{bay + 1}"])
+  play(edit cave, "ann", ["wash 1"])
+  age(edit cave, 20)
+  expect say(edit cave, "ann", "sell 1").lines()[0]
+    == "#1 scored {score} as harlequin: sold at market, for {coins} coins."
+}
+
+test "a plain wheel that's moved to the door at 9 days old sells as alpine" {
+  var cave = new_cave()
+  play(edit cave, "ann", ["make plain c8"])
+  age(edit cave, 9)
+  play(edit cave, "ann", ["move 1 c1"])
+  age(edit cave, 29)
+  expect say(edit cave, "ann", "sell 1").lines()[0]
+    == "#1 scored 94 as alpine: sold at market, for 103 coins."
+}
+
+test "a blue wheel behind a white one sells as marbled" {
+  var cave = new_cave()
+  play(edit cave, "ann", ["make blue c6"])
+  play(edit cave, "bo", ["make white c5"])
+  age(edit cave, 18)
+  expect say(edit cave, "ann", "sell 1").lines()[0]
+    == "#1 scored 100 as marbled: sold at market, for 90 coins."
+}
