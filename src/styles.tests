@@ -1,3 +1,6 @@
+import ./floor { WheelId }
+import ./grading
+import ./layout { Shelf, all_shelves }
 import ./play { new_cave, pass_nights, play, say }
 import ./state { State }
 
@@ -60,4 +63,71 @@ test "a blue wheel behind a white one sells as marbled" {
   age(edit cave, 18)
   expect say(edit cave, "ann", "sell 1").lines()[0]
     == "#1 scored 100 as marbled: sold at market, for 90 coins."
+}
+
+// ## Following a recipe by its words
+// This maker knows only what a recipe says, and does nothing that it leaves vague.
+
+// Finds a number by the words around it, as 18 in "for 18 days".
+fn number_between(words: Str, before: Str, after: Str) -> Int? {
+  numbers = words.words().filter_map(word => word.to_int())
+  numbers.first_where(number => words.contains("{before} {number} {after}"))
+}
+
+// The first and last bays that a wheel may start at. A recipe that names none allows them all.
+fn bays_allowed(words: Str) -> (Int, Int) {
+  if words.contains("in the middle of the cave") { return (4, 8) }
+  if words.contains("toward the back") { return (9, 12) }
+  for clause in words.split(',') {
+    ["at", "bay" | "bays", first, "or" | "to", last] = clause.words().list() else continue
+    if (first.to_int(), last.to_int()) is (some(from), some(to)) { return (from, to) }
+  }
+
+  (1, 12)
+}
+
+// How many bays further back a neighbor with this starter goes.
+fn neighbor_offset(words: Str, mold: Mold) -> Int? {
+  if words.contains("a new {mold.name} wheel one bay nearer the door") { return -1 }
+  if words.contains("a new {mold.name} one a bay further back") { 1 } else { none }
+}
+
+fn is_wash_day(words: Str, days_old: Int) -> Bool {
+  (words.contains("Wash it every third day") and days_old % 3 == 0)
+    or (words.contains("Wash it on its first day only") and days_old == 0)
+}
+
+fn score_from(shelf: Shelf, style: Style) -> Int {
+  words = recipe(style)
+  (culture, _) = words.cut(',')
+  nights = number_between(words, "for", "days") else panic("a recipe says how long it takes")
+  var cave = new_cave()
+  play(edit cave, "ann", ["make {culture} {shelf}"])
+  for mold in Mold.all {
+    offset = neighbor_offset(words, mold) else continue
+    play(edit cave, "bo", ["make {mold.name} {Shelf { ..shelf, bay: shelf.bay + offset }}"])
+  }
+
+  moved_at = number_between(words, "At", "days old, move it to bay 1.")
+  for days_old in 0..nights {
+    if moved_at == days_old {
+      play(edit cave, "ann", ["move 1 {Shelf { ..shelf, bay: 1 }}"])
+    }
+
+    if is_wash_day(words, days_old) { play(edit cave, "ann", ["wash 1"]) }
+    age(edit cave, 1)
+  }
+
+  grading.score(cave.life(WheelId(1)), style)
+}
+
+fn lowest_score(style: Style) -> Int {
+  (first, last) = bays_allowed(recipe(style))
+  shelves = all_shelves().filter(shelf => first <= shelf.bay <= last)
+  shelves.map(shelf => score_from(shelf, style)).min() else panic("a recipe allows some shelf")
+}
+
+test "each recipe is good for silver from every shelf that it allows" {
+  lowest = Style.all.map(style => (style, lowest_score(style)))
+  expect lowest.filter(((_, score)) => score < 75) == []
 }
