@@ -15,6 +15,7 @@
 9. A fee only moves coins from owner to tender, at the rate that I set, for a chore really done, and at most once a day for a wheel.
 10. A move shifts only the wheel that I name, and a wheel has at most one offer out.
 11. `offers` and `status` always show where both wheels of an offer are now.
+12. A wheel that I make and turn as `styles` says, with no other neighbors, scores at least 75 from every shelf that its recipe allows.
 
 ## Other rules
 - Anyone may join, with no invitation, and nothing ties an account to a person. The cave is for a group whose members trust each other.
@@ -27,6 +28,7 @@
 - A wheel can be turned once and washed once a day, whoever does it, and both take effect overnight. Only the shelf that it spends the night on counts.
 - A soft wheel sags from its fourth night without a turn, and a young one cracks in air under 80% humidity. Neither heals.
 - Each day of sampling makes one bore. The first two are free, and each later one costs 3 points. A bore or a crack helps blue to grow.
+- In a recipe, the middle of the cave is bays 4 to 8, and the back is bays 9 to 12, corners included. A recipe takes the boards and the brush to be as in a new cave.
 - Air carries mold and moisture to the four shelves beside a wheel. It carries most mold toward the back.
 - Mold on a board fades, except in the damp corners (A11, A12, F11 and F12), whose boards begin with wild grey. Each member has their own brush, which keeps its mold until it's rinsed.
 - A swap trades shelves, and not owners.

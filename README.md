@@ -106,7 +106,8 @@ That no real command or night is refused by these is only tested. A night that w
 - That `offers` and `status` list just a member's open offers, with the right numbers and shelves, and that a move sends no notice and doesn't count as an offer.
 - That a night sends a wheel to market only once it's 60 days old.
 - That the judges' report puts each period into true words and dates, gives the count and cost of the other sags, mentions cracks if there were any, and picks the right sources for each mold.
-- The climate, that molds do spread and how they grow, the marks, the ribbons, and that each style's recipe works.
+- The climate, that molds do spread and how they grow, the marks and the ribbons.
+- That each recipe in `styles`, followed by its words and with no other neighbors, scores at least 75 from every shelf that it allows.
 - That no reply depends on a password's hash, and that no password is logged or sent back. The compiler also lets only the sign-in code ask for a hash.
 - That `news` has a member's latest 20 verdicts and 20 other notices, in order, and that each notice has the right kind, even one from an older cave.
 - Signing in, the limits on joins, offers and entrusting, and players who act at once.

@@ -14,7 +14,7 @@ fn tend(edit cave: State, nights: Int, washes: Bool = false) {
   }
 }
 
-// Follows the recipe that `styles` gives, with Bo's wheels as neighbors.
+// One good way to make each style, with Bo's wheels as neighbors. styles.tests tries the recipes.
 fn cooked(style: Style) -> Life {
   var cave = new_cave()
   match style {
@@ -56,7 +56,7 @@ fn cooked(style: Style) -> Life {
   cave.life(WheelId(1))
 }
 
-test "each style's recipe makes a fine wheel of that style, and a poor one of any other" {
+test "each style can be made into a fine wheel, which is a poor one of any other style" {
   style = each(Style.all)
   life = cooked(style)
   expect score(life, style) >= 80 and best_style(life) == style

@@ -30,7 +30,7 @@ pub table recipe(style: Style) -> Str {
   :blue      => "Blue, at bay 4 or 5, for 21 days. Neighbors' damp and a sample help it."
   :washed    => "Red, toward the back, for 18 days. Wash it every third day."
   :tomme     => "Grey, toward the back, for 26 days."
-  :alpine    => "Plain, for 38 days. Once it's firm, move it into the draft. Wash off strays."
-  :marbled   => "Blue, for 18 days, with white from a neighbor, a board or a brush."
-  :harlequin => "Red, for 20 days, among white and grey neighbors. Wash it once, early."
+  :alpine    => "Plain, at bays 4 to 8, for 38 days. At 9 days old, move it to bay 1. Wash off strays."
+  :marbled   => "Blue, at bays 4 to 8, for 18 days, with a new white wheel one bay nearer the door."
+  :harlequin => "Red, at bay 6 or 7, for 20 days, with a new grey wheel one bay nearer the door and a new white one a bay further back. Wash it on its first day only."
 }

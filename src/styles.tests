@@ -130,4 +130,5 @@ fn lowest_score(style: Style) -> Int {
 test "each recipe is good for silver from every shelf that it allows" {
   lowest = Style.all.map(style => (style, lowest_score(style)))
   expect lowest.filter(((_, score)) => score < 75) == []
+  expect lowest.last_items(3) == [(:alpine, 91), (:marbled, 88), (:harlequin, 81)]
 }

@@ -192,6 +192,7 @@ fn style_guide() -> Text {
 
   """
     {entries.join("\n")}
+    Mold blows toward the back, and also comes from boards and brushes.
     Every wheel needs turning. Warmer shelves ripen it sooner, and drier ones firm it.
     Milk costs {makers.milk_price} coins, and a shelf {makers.nightly_rent} a night. At {verdicts.oldest_age} days old, a wheel goes to market.
     """
