@@ -105,6 +105,27 @@ test "a member who answers a notice can't be given a shelf that it didn't name" 
   expect places(cave) == ["ann C6", "cy A1"]
 }
 
+test "a member who answers an offer by its old number is shown that it's still open" {
+  var cave = cave_with_cys_offer()
+  moved = say(edit cave, "cy", "move 2 e5")
+  for (maker, line) in [("cy", "decline 1"), ("ann", "accept 1")] {
+    expect reply(edit cave, maker, line) == """
+      No: no such offer is open to you. See `offers`.
+      These are still open:
+      Offer 2: cy's #2 on E5 would trade shelves with ann's #1 on C6.
+      """
+  }
+
+  expect moved == "You carry #2 to E5.\nYour offer to ann goes with it, as offer 2."
+  expect places(cave) == ["ann C6", "cy E5"]
+  expect reply(edit cave, "bo", "accept 2") == not_open
+
+  expect say(edit cave, "cy", "move 2 e6")
+    == "You carry #2 to E6.\nYour offer to ann goes with it, as offer 3."
+  expect say(edit cave, "cy", "decline 3") == "Offer 3 is off."
+  expect reply(edit cave, "ann", "accept 3") == not_open
+}
+
 test "offers for a moved wheel lapse, and either side may decline its own" {
   var cave = cave_with_cys_offer()
   play(edit cave, "bo", ["make red a9", "swap 3 2"])

@@ -236,6 +236,8 @@ fn cys_offer(number: Int, shelf: Str) -> Text {
   "Offer {number}: cy's #2 on {shelf} would trade shelves with ann's #1 on C6."
 }
 
+const others_are_open = "No: no such offer is open to you. See `offers`.\nThese are still open:"
+
 test "an offer that went with its wheel outlasts a restart" {
   with_server(() => {
     open_cys_offer()
@@ -243,8 +245,9 @@ test "an offer that went with its wheel outlasts a restart" {
 
     power_loss()
     start([])
-    for name in ["ann", "cy"] {
+    for (name, line) in [("ann", "accept 1"), ("cy", "decline 1")] {
       expect status_of(name, "{name} again")[2..] == [cys_offer(2, "E5")]
+      expect send("{name} again", line) == "{others_are_open}\n{cys_offer(2, "E5")}"
       expect send("{name} again", "offers") == cys_offer(2, "E5")
     }
 
