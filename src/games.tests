@@ -21,6 +21,7 @@ type Step =
   | rinse
   | swap(Pick, Pick)
   | accept(Pick)
+  | decline(Pick)
   | promise(Pick, Style)
   | entrust(wheel: Pick, tender: Third, days: Third, fee: Third, may_wash: Bool)
   | release(Pick)
@@ -43,6 +44,7 @@ fn line_for(cave: State, step: Step, offers_made: Int) -> Text {
     :rinse => "rinse"
     :swap(mine, theirs) => "swap {picked(cave, mine)} {picked(cave, theirs)}"
     :accept(pick) => "accept {offers_made - Int(pick) % 3}"
+    :decline(pick) => "decline {offers_made - Int(pick) % 3}"
     :promise(pick, style) => "promise {picked(cave, pick)} {style.name} {(cave.today + 9) / 7 * 7}"
     :entrust(pick, tender, days, fee, may_wash) => {
       leave = if may_wash { "wash" } else { "" }
@@ -150,6 +152,7 @@ fn OfferBook.note(edit self, after: State, step: Step) {
     @made += carried
   }
 
+  if step is :decline(pick) { @made[@made.size - Int(pick) % 3 - 1].is_open = false }
   if @accepted_by(step) is some(accepted) {
     expect accepted.is_open
     swapped = [accepted.mine, accepted.theirs]
@@ -159,19 +162,25 @@ fn OfferBook.note(edit self, after: State, step: Step) {
   @close(offer => not after.floor.spots.has(offer.mine) or not after.floor.spots.has(offer.theirs))
 }
 
-// Each member is shown just their open offers, with both wheels where they are now.
+// A member's open offers, with both wheels where they are now.
+fn OfferBook.lines_for(self, cave: State, name: Name) -> List<Text> {
+  var lines = List<Text>()
+  for at, offer in @made {
+    if not offer.is_open { continue }
+    (from, to) = (cave.floor.spots[offer.mine], cave.floor.spots[offer.theirs])
+    if from.owner != name and to.owner != name { continue }
+    mine = "{from.owner}'s #{offer.mine} on {from.shelf}"
+    theirs = "{to.owner}'s #{offer.theirs} on {to.shelf}"
+    lines.push("Offer {at + 1}: {mine} would trade shelves with {theirs}.")
+  }
+
+  lines
+}
+
+// Each member is shown just their open offers.
 fn OfferBook.check(self, edit cave: State) {
   for name in names {
-    var due = List<Text>()
-    for at, offer in @made {
-      if not offer.is_open { continue }
-      (from, to) = (cave.floor.spots[offer.mine], cave.floor.spots[offer.theirs])
-      if from.owner != name and to.owner != name { continue }
-      mine = "{from.owner}'s #{offer.mine} on {from.shelf}"
-      theirs = "{to.owner}'s #{offer.theirs} on {to.shelf}"
-      due.push("Offer {at + 1}: {mine} would trade shelves with {theirs}.")
-    }
-
+    due = @lines_for(cave, name)
     for query in ["offers", "status"] {
       shown = say(edit cave, name, query)
       expect shown.lines().filter(line => line.starts_with("Offer ")).map(line => copy line) == due
@@ -268,6 +277,37 @@ test "mold has a source, and a wheel is touched only by consent" (steps: List<(T
     check_purses(before, cave, names[who], tended, ledger.note(before, names[who], step))
     offers.note(cave, step)
     offers.check(edit cave)
+  }
+}
+
+test "no answer leaves a member thinking that an open offer is gone" (steps: List<(Third, Step)>) {
+  var cave = new_cave(), offers = OfferBook {}
+  for (who, step) in opening + steps {
+    if step is :sleep(more) { pass_nights(edit cave, more + 1) }
+    last_number = offers.made.size
+    reply = say(edit cave, names[who], line_for(cave, step, last_number)) catch _ { continue }
+    offers.note(cave, step)
+
+    // Whoever gives an offer a number is told it.
+    if offers.made.size > last_number {
+      expect reply.lower_ascii().contains("offer {offers.made.size}")
+    }
+
+    for name in names { offers.check_refusals(edit cave, name) }
+  }
+}
+
+// Tries each number that this member can't accept or decline.
+fn OfferBook.check_refusals(self, edit cave: State, name: Name) {
+  open = @lines_for(cave, name)
+  var due = "no such offer is open to you. See `offers`."
+  if not open.is_empty() { due.add("\nThese are still open:\n{open.join("\n")}") }
+  for number in 0..=@made.size + 1 {
+    line = open.first_where(shown => shown.starts_with("Offer {number}:"))
+    if line is none { expect answer(edit cave, name, "decline {number}") == due }
+    if line?.contains("with {name}'s") != true {
+      expect answer(edit cave, name, "accept {number}") == due
+    }
   }
 }
 
