@@ -1,7 +1,7 @@
 # Notes
 
 ## Open questions
-- **Should an offer keep its number when it goes with its wheel?** The ticket doesn't say. Here it gets a new one. A move sends no notice, so otherwise a member who read "on F5" and said `accept 1` could land on any shelf that the wheel had since been carried to, which breaks rule 3. The cost is that the number in their notice stops working, and they have to look at `offers`.
+None.
 
 ## Rules that must always hold
 1. My cheese's grade follows from its recorded conditions and care. Whose it is makes no difference, and the same care with the same spores earns the same grade, whoever gave it.
@@ -34,6 +34,7 @@
 - A swap trades shelves, and not owners.
 - A wheel's new offer replaces its last. Either side may decline an offer. It lapses, with no notice, if the wheel that it asks for is moved, or if either wheel is swapped or leaves the cave. Promised wheels can be moved and swapped.
 - When a wheel is moved, its own offer goes with it, and takes the next number as a new offer would. An earlier number can't be accepted or declined, even if the wheel comes back. A move sends no notice, and doesn't count toward the limit on offers.
+- An `accept` or `decline` that's told "no such offer is open to you" goes on to list what `offers` would, if the member has any. So a member who tries to accept their own offer sees it listed.
 - A wheel has one tender, who isn't asked first, and new terms replace the old. A member may tend any number of wheels. The owner keeps every right to the wheel, its rent and its prize.
 - `entrust` is refused for the wheel, then the name, then the day, then the fee. As with `swap`, a spent limit on offers comes before them all.
 - Terms end, with no notice, at the dawn after their last day or when the wheel leaves the cave. They outlast moves, swaps and promises.

@@ -43,9 +43,9 @@ A reply ends with an empty line, and a refusal begins with `No:`. A line that be
 
     move 2 e5
     You carry #2 to E5.
-    Your offer to ann goes with it.
+    Your offer to ann goes with it, as offer 2.
 
-A move sends no notice, so the offer gets a new number and the old one stops working. That way, ann can't accept the shelf that she read about and be given another. `offers` and `status` show you both the new number and shelf.
+A move sends no notice, so the offer gets a new number and the old one stops working. That way, ann can't accept the shelf that she read about and be given another. `offers` and `status` show you both the new number and shelf. If either of you tries the old number, the refusal lists your offers that are still open.
 
 Offers that others made for the wheel that you move lapse. So does any offer when either of its wheels is swapped or leaves the cave.
 
@@ -103,7 +103,7 @@ That no real command or night is refused by these is only tested. A night that w
 - That a line is read as the right command, and acts as the member who signed in.
 - That a command's reply says what it did, that a sample is held against the right style, and that a member's wheels are counted rightly for the limit on shelves.
 - That `look`, `status`, the diary, the dawn reminder and the notices tell of terms and tenders as they should, and that terms end when a night sends their wheel out.
-- That `offers` and `status` list just a member's open offers, with the right numbers and shelves, and that a move sends no notice and doesn't count as an offer.
+- That `offers`, `status` and a refused `accept` or `decline` list just a member's open offers, with the right numbers and shelves, and that a move gives its offer's new number, sends no notice and doesn't count as an offer.
 - That a night sends a wheel to market only once it's 60 days old.
 - That the judges' report puts each period into true words and dates, gives the count and cost of the other sags, mentions cracks if there were any, and picks the right sources for each mold.
 - The climate, that molds do spread and how they grow, the marks and the ribbons.

@@ -181,7 +181,7 @@ pub fn run(edit state: State, maker: Name, command: Command) -> Text {
     :move(wheel, shelf) => {
       reply = "You carry #{wheel} to {shelf}."
       offer = state.floor.move(maker, wheel, shelf) else return reply
-      "{reply}\nYour offer to {offer.to.spot.owner} goes with it."
+      "{reply}\nYour offer to {offer.to.spot.owner} goes with it, as offer {offer.id}."
     }
     :swap(mine, theirs) => {
       offer = state.floor.offer(maker, mine, theirs)

@@ -179,8 +179,12 @@ pub fn Floor.remove(edit self, wheel: WheelId) -> Name {
 
 fn Offer.involves(self, wheel: WheelId) -> Bool { @from.wheel == wheel or @to.wheel == wheel }
 
-pub fn Offer.concerns(self, maker: Name) -> Bool {
+fn Offer.concerns(self, maker: Name) -> Bool {
   @from.spot.owner == maker or @to.spot.owner == maker
+}
+
+pub fn Floor.offers_of(self, maker: Name) -> List<Offer> {
+  @offers.filter(offer => offer.concerns(maker))
 }
 
 // A wheel is offered to one other at a time, so this replaces its earlier offer.
@@ -243,7 +247,7 @@ pub fn Floor.accept(edit self, maker: Name, id: OfferId) -> Offer {
   claim if fails { identical(self, old self) }
 
   offer = copy @offers.first_where(open => open.id == id and open.to.spot.owner == maker)
-    else fail Refusal.no_such_offer
+    else fail Refusal.no_such_offer(@offers_of(maker))
   @offers.retain(open => not open.involves(offer.from.wheel) and not open.involves(offer.to.wheel))
   @spots[offer.from.wheel] = Spot { ..offer.from.spot, shelf: offer.to.spot.shelf }
   @spots[offer.to.wheel] = Spot { ..offer.to.spot, shelf: offer.from.spot.shelf }
@@ -262,7 +266,7 @@ pub fn Floor.decline(edit self, maker: Name, id: OfferId) -> Offer {
   claim identical(@spots, old @spots)
 
   offer = copy @offers.first_where(open => open.id == id and open.concerns(maker))
-    else fail Refusal.no_such_offer
+    else fail Refusal.no_such_offer(@offers_of(maker))
   @offers.retain(open => open.id != id)
   offer
 }

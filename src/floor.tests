@@ -21,16 +21,16 @@ test "a swap takes an offer from one owner and an acceptance from the other" {
   expect say(edit cave, "bo", "offers")
     == "Offer 1: ann's #1 on A1 would trade shelves with bo's #2 on F12."
   expect say(edit cave, "cy", "offers") == "You have no open offers."
-  expect say(edit cave, "ann", "accept 1") fails :no_such_offer
-  expect say(edit cave, "cy", "accept 1") fails :no_such_offer
-  expect say(edit cave, "cy", "decline 1") fails :no_such_offer
+  expect say(edit cave, "ann", "accept 1") fails :no_such_offer(_)
+  expect say(edit cave, "cy", "accept 1") fails :no_such_offer(_)
+  expect say(edit cave, "cy", "decline 1") fails :no_such_offer(_)
   expect say(edit cave, "cy", "swap 1 2") fails :not_your_wheel
   expect say(edit cave, "cy", "swap 3 3") fails :both_are_yours
   expect places(cave) == ["ann A1", "bo F12", "cy C6"]
 
   expect say(edit cave, "bo", "accept 1") == "Swapped: #1 is now on F12, and #2 is on A1."
   expect places(cave) == ["ann F12", "bo A1", "cy C6"]
-  expect say(edit cave, "bo", "accept 1") fails :no_such_offer
+  expect say(edit cave, "bo", "accept 1") fails :no_such_offer(_)
 }
 
 test "nobody can change the terms under an offer that the other has read" {
@@ -47,7 +47,7 @@ test "nobody can change the terms under an offer that the other has read" {
     }
   }
 
-  expect say(edit cave, "bo", "accept 1") fails :no_such_offer
+  expect say(edit cave, "bo", "accept 1") fails :no_such_offer(_)
 }
 
 // ## Moving a wheel that's in an offer
@@ -81,7 +81,8 @@ fn listed(edit cave: State, maker: Name) -> List<Text> {
 test "an offer goes with its wheel, and sends no notice" {
   var cave = cave_with_cys_offer()
   news = say(edit cave, "ann", "news")
-  expect say(edit cave, "cy", "move 2 e5") == "You carry #2 to E5.\nYour offer to ann goes with it."
+  expect say(edit cave, "cy", "move 2 e5")
+    == "You carry #2 to E5.\nYour offer to ann goes with it, as offer 2."
   expect listed(edit cave, each("ann", "cy"))
     == ["Offer 2: cy's #2 on E5 would trade shelves with ann's #1 on C6."]
   expect places(cave) == ["ann C6", "cy E5"]
@@ -101,7 +102,11 @@ test "a member who answers a notice can't be given a shelf that it didn't name" 
   play(edit cave, "cy", ["move 2 a1"])
   expect say(edit cave, "ann", "news")
     .ends_with("cy's #2 on F5 would trade shelves with ann's #1 on C6. To agree, `accept 1`.")
-  expect reply(edit cave, "ann", "accept 1") == not_open
+  expect reply(edit cave, "ann", "accept 1") == """
+    {not_open}
+    These are still open:
+    Offer 2: cy's #2 on A1 would trade shelves with ann's #1 on C6.
+    """
   expect places(cave) == ["ann C6", "cy A1"]
 }
 
@@ -141,7 +146,8 @@ test "offers for a moved wheel lapse, and either side may decline its own" {
 test "of two wheels that are offered to each other, only the moved one keeps its offer" {
   var cave = cave_with_cys_offer()
   play(edit cave, "ann", ["swap 1 2"])
-  expect say(edit cave, "ann", "move 1 c7") == "You carry #1 to C7.\nYour offer to cy goes with it."
+  expect say(edit cave, "ann", "move 1 c7")
+    == "You carry #1 to C7.\nYour offer to cy goes with it, as offer 3."
   expect listed(edit cave, each("ann", "cy"))
     == ["Offer 3: ann's #1 on C7 would trade shelves with cy's #2 on F5."]
 }

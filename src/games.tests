@@ -330,7 +330,7 @@ fn with_next_tender(step: Step) -> Step {
 }
 
 fn has_numbered_an_offer(reply: Str) -> Bool {
-  reply.starts_with("Offer") or reply.ends_with("goes with it.")
+  reply.starts_with("Offer") or reply.contains("goes with it")
 }
 
 test "the same care gives the same grades, whoever gives it" (steps: List<(Third, Step)>) {

@@ -269,16 +269,28 @@ test "whatever fails, a wheel and its offer move together, and a confirmed move 
   })
 }
 
+// The number of an offer that was never saved could be given to other terms.
+test "whatever fails, a refusal that races with a move lists only an offer that was saved" {
+  with_server(() => {
+    open_cys_offer()
+    (_, answer) = simulate(() => {
+      tasks.all(() => send("cy", "move 2 e5"), () => send("ann", "accept 9"))
+    })
+
+    was_saved = status_of("ann", "again").has(cys_offer(2, "E5"))
+    expect was_saved or not answer.contains("Offer 2")
+  })
+}
+
 test "an offer goes with any number of moves, which don't count as offers" {
   with_server(() => {
     open_cys_offer()
     expect send("cy", "move 2 c6") == "No: there's already a wheel on that shelf."
     expect send("cy", "offers") == cys_offer(1, "F5")
-    for _ in 0..15 {
-      for shelf in ["E5", "E6"] {
-        expect send("cy", "move 2 {shelf}")
-          == "You carry #2 to {shelf}.\nYour offer to ann goes with it."
-      }
+    for number in 2..=31 {
+      shelf = if number % 2 == 0 { "E5" } else { "E6" }
+      expect send("cy", "move 2 {shelf}")
+        == "You carry #2 to {shelf}.\nYour offer to ann goes with it, as offer {number}."
     }
 
     expect send("cy", "offers") == cys_offer(31, "E6")

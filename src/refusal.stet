@@ -1,7 +1,9 @@
 // Why a command was turned down. A refused command changes nothing.
+import ./floor { Offer }
 import ./makers
 import ./styles { Style }
 import ./tending
+import ./wording
 
 pub type Refusal =
   | unknown_command  // The first word isn't a command.
@@ -24,7 +26,7 @@ pub type Refusal =
   | entries_closed
   | fair_too_late
   | both_are_yours
-  | no_such_offer
+  | no_such_offer(still_open: List<Offer>)
   | too_many_offers
   | no_such_tender
   | bad_last_day
@@ -55,13 +57,17 @@ pub fn Refusal.explanation(self) -> Text {
     :fair_too_late => "that wheel would be too old by then."
     :both_are_yours => "both wheels are yours. Use `move`."
     :too_many_offers => "you've made a lot of offers. Wait a minute."
-    :no_such_offer => "no such offer is open to you. See `offers`."
+    :no_such_offer(open) => "no such offer is open to you. See `offers`.{still_open(open)}"
     :no_such_tender => "there's no other member of that name."
     :bad_last_day => "the last day must be from today to {tending.max_days_ahead} days ahead."
     :bad_fee => "a fee is 0 to {tending.max_fee} coins."
     :no_such_arrangement => "you have no such arrangement."
     :may_only_turn => "you may only turn that wheel."
   }
+}
+
+fn still_open(offers: [Offer]) -> Text {
+  if offers.is_empty() { "" } else { "\nThese are still open:\n{wording.offers(offers)}" }
 }
 
 // Explains the words of a command's form that a newcomer couldn't guess.

@@ -149,7 +149,7 @@ test "a tender may do only what the terms allow, wherever the wheel goes" {
   }
 
   expect reply(edit cave, "cy", each("turn 1", "wash 1")) == not_yours
-  expect say(edit cave, "bo", each("accept 1", "decline 1")) fails :no_such_offer
+  expect say(edit cave, "bo", each("accept 1", "decline 1")) fails :no_such_offer(_)
 
   play(edit cave, "ann", ["accept 1"])
   expect say(edit cave, "bo", "look 1").starts_with("#1 is ann's, on F5.")

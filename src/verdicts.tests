@@ -16,7 +16,7 @@ test "a wheel is sold once, by its owner, and its shelf and offers are freed" {
   expect cave.maker("ann").coins == 100 - 10 - 14 + 50
 
   expect say(edit cave, "ann", "sell 1") fails :no_such_wheel
-  expect say(edit cave, "ann", "accept 1") fails :no_such_offer
+  expect say(edit cave, "ann", "accept 1") fails :no_such_offer(_)
   expect say(edit cave, "cy", "look 1") == report
   expect say(edit cave, "cy", "diary 1").lines().size == 15
   expect say(edit cave, "cy", "make blue c6").contains("#3")

@@ -44,9 +44,7 @@ pub fn status(state: State, name: Name) -> Text {
   }
 
   text.add(unicode.format_table(wheels.map(wheel => status_row(state, wheel)), []))
-  for offer in state.floor.offers {
-    if offer.concerns(name) { text.add("{wording.offer(offer)}\n") }
-  }
+  for offer in state.floor.offers_of(name) { text.add("{wording.offer(offer)}\n") }
 
   for wheel in state.floor.wheels() {
     terms = state.terms(wheel) else continue
@@ -180,8 +178,8 @@ fn arrival_text(arrival: Arrival) -> Text {
 }
 
 fn offers(state: State, maker: Name) -> Text {
-  open = state.floor.offers.filter(offer => offer.concerns(maker))
-  if open.is_empty() { "You have no open offers." } else { open.map(wording.offer).join("\n") }
+  open = state.floor.offers_of(maker)
+  if open.is_empty() { "You have no open offers." } else { wording.offers(open) }
 }
 
 fn style_guide() -> Text {

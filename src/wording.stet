@@ -61,6 +61,8 @@ pub fn offer(offer: Offer) -> Text {
   "Offer {offer.id}: {side(offer.from)} would trade shelves with {side(offer.to)}."
 }
 
+pub fn offers(open: [Offer]) -> Text { open.map(offer).join("\n") }
+
 pub fn swap(offer: Offer) -> Text {
   (from, to) = (offer.from, offer.to)
   "Swapped: #{from.wheel} is now on {to.spot.shelf}, and #{to.wheel} is on {from.spot.shelf}."

@@ -89,11 +89,14 @@ def move_among_offers(players):
         assert owner.say(f"make plain {shelf}").startswith("You press")
     for wheel, owner in enumerate(owners, 1):
         assert owner.say(f"swap {wheel} {5 if wheel <= 4 else 1}").startswith(f"Offer {wheel}:")
-    for shelf in ["F12", "F11"] * 50:
-        assert owners[-1].say(f"move 71 {shelf}").endswith(f"to {NAMES[0]} goes with it.\n")
+    for number, shelf in enumerate(["F12", "F11"] * 50, 72):
+        moved = owners[-1].say(f"move 71 {shelf}")
+        assert moved.endswith(f"to {NAMES[0]} goes with it, as offer {number}.\n")
         offers = players[0].say("offers")
         assert offers.count("Offer ") == 71 and f"#71 on {shelf} would trade" in offers
         assert players[0].say("status").endswith(offers)
+        for verb in ["accept", "decline"]:
+            assert players[0].say(f"{verb} {number - 1}").endswith(f"still open:\n{offers}")
 
 
 with ThreadPoolExecutor(len(NAMES)) as pool:
