@@ -1,7 +1,7 @@
 // These tests run the real main on a simulated network, disk and clock.
 import tasks
 import server/scenarios { checkpoint, power_loss, send_sigterm, start, write_bytes }
-import server/scenarios { kill, move_clock, wait, write_bytes_until }
+import server/scenarios { kill, move_clock, set_disk_fault, wait, write_bytes_until }
 
 with scenarios
 
@@ -532,6 +532,38 @@ test "an address may join just a hundred times at once, whatever is refused in b
 
     expect knock("late", "join late curds-and-whey")
       == "No: a lot of members have joined from your address. Wait a few minutes."
+  })
+}
+
+const not_just_now = "No: the cave can't do that just now. Try again later."
+
+test "swaps and terms that are refused while the cave can't save don't count as offers" {
+  terms = "ann's #1 on C6 would trade shelves with bo's #2 on F5"
+  offers = List.filled_by(20, at => "Offer {at + 1}: {terms}.\nNothing moves until bo accepts.\n\n")
+  with_server(() => {
+    join(["ann", "bo", "cy"])
+    _ = send("ann", "make white c6")
+    _ = send("bo", "make blue f5")
+    set_disk_fault(:full)
+    for line in ["swap 1 2", "entrust 1 bo 5 1"] {
+      for _ in 0..25 { expect send("ann", line) == not_just_now }
+    }
+
+    set_disk_fault(:ok)
+    expect write_bytes("ann", "swap 1 2\n".repeat(21), 1s).bytes().utf8_lossy()
+      == "{offers.join("")}No: you've made a lot of offers. Wait a minute.\n\n"
+  })
+}
+
+test "joins that are refused while the cave can't save don't shut their address out" {
+  with_server(() => {
+    join(["ann", "bo", "cy"])
+    set_disk_fault(:full)
+    _ = exchange("di", "")
+    for _ in 0..100 { expect send("di", "join di curds-and-whey") == not_just_now }
+
+    set_disk_fault(:ok)
+    expect send("di", "join di curds-and-whey").starts_with("Welcome, di.")
   })
 }
 
