@@ -519,12 +519,16 @@ test "a member may make just twenty offers at once, whatever is refused in betwe
   })
 }
 
+fn nth_name(n: Int) -> Text {
+  n.zero_pad(2).bytes.map(digit => digit - '0' + 'a').utf8_lossy()
+}
+
 test "an address may join just a hundred times at once, whatever is refused in between" {
   slip =
     each("join aa curds-and-whey", "join zo short", "join zo password", "join z whey-and-curds")
   with_server(() => {
     for n in 0..100 {
-      name = n.zero_pad(2).bytes.map(digit => digit - '0' + 'a').utf8_lossy()
+      name = nth_name(n)
       _ = exchange(name, "")
       if n > 0 { expect send(name, slip).starts_with("No: ") }
       expect send(name, "join {name} curds-and-whey").starts_with("Welcome")
@@ -564,6 +568,58 @@ test "joins that are refused while the cave can't save don't shut their address 
 
     set_disk_fault(:ok)
     expect send("di", "join di curds-and-whey").starts_with("Welcome, di.")
+  })
+}
+
+table DiskHealth | fault: scenarios.DiskFault {
+  sound          | :ok
+  cannot_write   | :full
+  cannot_sync    | :error
+}
+
+table Attempt | line: Str {
+  swap        | "swap 1 2"
+  bad_swap    | "swap 2 1"
+  entrust     | "entrust 1 bo 5 1"
+  bad_entrust | "entrust 1 bo 5 11"
+}
+
+// These are over before the limit regains an offer, which takes ten seconds.
+type Attempts = List<(Attempt, DiskHealth)> where it.size <= 30
+
+test "whatever the disk does, a try counts as an offer unless it's answered No" (tries: Attempts) {
+  with_server(() => {
+    join(["ann", "bo"])
+    _ = knock("again", "login ann curds-and-whey")
+    _ = send("ann", "make white c6")
+    _ = send("bo", "make blue f5")
+    var counted = 0
+    for (attempt, disk) in tries {
+      set_disk_fault(disk.fault, optional: true)
+      replies = tasks.map(["ann", "again"], connection => send(connection, attempt.line))
+      counted += replies.count(reply => not reply.starts_with("No: "))
+    }
+
+    set_disk_fault(:ok)
+    rest = write_bytes("ann", "swap 1 2\n".repeat(21), 1s).bytes().utf8_lossy()
+    expect rest.count("Nothing moves") == 20 - counted
+  })
+}
+
+test "whatever the disk does, a join counts unless it's answered No" {
+  (disk, answer, left) = each(
+    (DiskHealth.sound, "Welcome", 99),
+    (DiskHealth.cannot_write, "No: ", 100),
+    (DiskHealth.cannot_sync, "Trouble: ", 99),
+  )
+  with_server(() => {
+    set_disk_fault(disk.fault)
+    expect knock("first", "join first curds-and-whey").starts_with(answer)
+
+    set_disk_fault(:ok)
+    for n in 0..left { join([nth_name(n)]) }
+    expect knock("late", "join late curds-and-whey")
+      == "No: a lot of members have joined from your address. Wait a few minutes."
   })
 }
 
