@@ -16,6 +16,7 @@ None.
 10. A move shifts only the wheel that I name, and a wheel has at most one offer out.
 11. `offers` and `status` always show where both wheels of an offer are now.
 12. A wheel that I make and turn as `styles` says, with no other neighbors, scores at least 75 from every shelf that its recipe allows.
+13. A try that's answered `No:` changes nothing, and uses up none of my limit on offers or joins.
 
 ## Other rules
 - Anyone may join, with no invitation, and nothing ties an account to a person. The cave is for a group whose members trust each other.
@@ -52,4 +53,4 @@ None.
 - The judges name only a wheel's four longest stays, sags and spells of cracking. If there were other sags, the report ends with their count and cost.
 - The market pays a style's value times the score, for whichever style pays best. A wheel can be sold after one night, and is sold for its owner after 60.
 - A member keeps their latest 20 verdict notices (from a fair, or the sale at 60 days), and their latest 20 other notices besides. `news` shows them in one list, in the order they were sent.
-- The cave has room for 10,000 members, and keeps 5,000 finished wheels. One address may join 100 times at once and then 30 times an hour, and a member may make 20 offers at once and then 6 a minute. Entrusting counts as an offer. A try that's refused doesn't count.
+- The cave has room for 10,000 members, and keeps 5,000 finished wheels. One address may join 100 times at once and then 30 times an hour, and a member may make 20 offers at once and then 6 a minute. Entrusting counts as an offer. A try holds a place in its limit until it's answered. It gives that back if the answer is `No:`, even for a failing disk, and keeps it after `Trouble:`, since it may have been saved.

@@ -35,7 +35,7 @@ Here's part of the report on a wheel that had a blue neighbor:
 
 A mold gets at most two sources in a report: what brought most of it before it showed, and what brought most after it last stopped showing. The diary (`diary 1`) has the rest.
 
-A reply ends with an empty line, and a refusal begins with `No:`. A line that begins with `*` is news, such as a dawn or an offer, and comes between replies.
+A reply ends with an empty line, and a refusal begins with `No:`. A refused try changes nothing, and doesn't count toward the limits on offers and joins. One that's answered `Trouble:` may have been saved, and does count. A line that begins with `*` is news, such as a dawn or an offer, and comes between replies.
 
 ### Swapping shelves
 
@@ -111,4 +111,5 @@ That no real command or night is refused by these is only tested. A night that w
 - That no reply depends on a password's hash, and that no password is logged or sent back. The compiler also lets only the sign-in code ask for a hash.
 - That `news` has a member's latest 20 verdicts and 20 other notices, in order, and that each notice has the right kind, even one from an older cave.
 - Signing in, the limits on joins, offers and entrusting, and players who act at once.
+- That a try counts toward those limits unless it's answered `No:`, whatever the disk does.
 - That a confirmed change survives a crash or a power loss. A swap, a move with its offer, a sale, a chore with its fee, and a night with its rent, fair and prize each go through a simulated failure at every step of their saves.

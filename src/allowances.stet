@@ -1,7 +1,7 @@
 // How often a client may do the things that could crowd others out.
 import error
 import server/rate
-import ./refusal { Refusal }
+import ./refusal { Refusal, is_refusal }
 
 pub data Allowance { pace: rate.Rate, when_spent: Refusal }
 
@@ -22,7 +22,7 @@ pub fn Allowance.spend(self, who: Str, action: fn() -> Text fails Refusal | erro
   reply = action() catch e {
     was_refused = match e {
       Refusal(_) => true
-      error.Error(failure) => failure.status < 500
+      error.Error(failure) => is_refusal(failure)
     }
 
     if was_refused { rate.refund(@pace, take receipt) } else { rate.commit(take receipt) }

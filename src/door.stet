@@ -19,7 +19,7 @@ pub fn join(source: u64, typed_name: Str, password: Str) -> Name {
   name = Name.of(typed_name.lower_ascii()) else fail Refusal.bad_name
   if password.contains(unreadable_byte) { fail Refusal.unreadable_password }
 
-  // A refusal costs the client nothing, so it mustn't cost the server a hash.
+  // A refusal costs the client nothing, so one that can be foreseen mustn't cost the server a hash.
   database.state().check_vacancy(name)
   _ = allowances.joins.spend("{source}", () => {
     hash = account.check_and_hash(password, password_rules)

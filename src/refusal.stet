@@ -1,4 +1,5 @@
 // Why a command was turned down. A refused command changes nothing.
+import error
 import ./floor { Offer }
 import ./makers
 import ./styles { Style }
@@ -33,6 +34,10 @@ pub type Refusal =
   | bad_fee
   | no_such_arrangement
   | may_only_turn
+
+// Whether a library's error is a refusal too, because nothing can have been saved. This decides
+// both that the answer is `No:` and that the try uses up no limit.
+pub fn is_refusal(failure: error.Error) -> Bool { failure.status < 500 or failure.had_no_effect() }
 
 pub fn Refusal.explanation(self) -> Text {
   match self {

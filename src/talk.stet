@@ -11,7 +11,7 @@ import ./door
 import ./makers { Name }
 import ./news
 import ./protocol
-import ./refusal { Refusal }
+import ./refusal { Refusal, is_refusal }
 import ./state { database }
 import ./views
 
@@ -131,7 +131,7 @@ fn carry_out(maker: Name, command: protocol.Command) -> Text {
 fn explain_failure(failure: error.Error) -> Text {
   if failure.status < 500 { return "No: {failure.public_message()}." }
   Log.line("can't save a change: {failure}")
-  if failure.had_no_effect() {
+  if is_refusal(failure) {
     return "No: the cave can't do that just now. Try again later."
   }
 
