@@ -1,4 +1,4 @@
-import ./play { new_cave, pass_nights, play, say }
+import ./play { new_cave, pass_nights, play, reply, say }
 
 fn squeezed(text: Str) -> List<Text> { text.lines().map(line => line.words().list().join(" ")) }
 
@@ -50,4 +50,40 @@ test "the standings show ten of the most members that there can be" {
   cave.pay("cy", 1)
   table_rows = squeezed(say(edit cave, "ann", "standings"))
   expect table_rows.size == 10 and table_rows[..2] == ["1 cy 101", "2 aaad 100"]
+}
+
+// ## Wheels that the cave has forgotten
+
+const no_such_wheel = "No: there's no such wheel in the cave."
+const record_gone = "No: that wheel's record is gone. The cave keeps only 5,000 finished wheels."
+
+// These skip the commands and the nights, which would be slow for thousands of wheels.
+fn add_wheel(edit cave: State, shelf: Shelf) -> WheelId {
+  cave.add_wheel("bo", shelf, Life { culture: none, made_on: cave.today })
+}
+
+fn finish(edit cave: State, wheel: WheelId) {
+  _ = cave.finish(wheel, verdicts.at_market(cave.life(wheel)))
+}
+
+test "a wheel's record is said to be gone once 5,000 later ones have finished" {
+  var cave = new_cave()
+  play(edit cave, "ann", ["make white c6", "promise 1 bloomy 14"])
+  pass_nights(edit cave, 13)
+  news = say(edit cave, "ann", "news")
+  expect news.ends_with("See `look 1`.")
+
+  line = each("look 1", "diary 1")
+  record = say(edit cave, "ann", line)
+  for later in 1..=5_000 {
+    wheel = add_wheel(edit cave, Shelf { row: 0, bay: 1 })
+    finish(edit cave, wheel)
+    if later == 4_999 { expect say(edit cave, "ann", line) == record }
+  }
+
+  expect reply(edit cave, "ann", line) == record_gone
+  expect say(edit cave, "ann", "news") == news
+  for other in ["turn 1", "sell 1", "look 99999"] {
+    expect reply(edit cave, "ann", other) == no_such_wheel
+  }
 }
