@@ -1,3 +1,4 @@
+import random
 import ./play { new_cave, pass_nights, play, reply, say }
 
 fn squeezed(text: Str) -> List<Text> { text.lines().map(line => line.words().list().join(" ")) }
@@ -85,5 +86,38 @@ test "a wheel's record is said to be gone once 5,000 later ones have finished" {
   expect say(edit cave, "ann", "news") == news
   for other in ["turn 1", "sell 1", "look 99999"] {
     expect reply(edit cave, "ann", other) == no_such_wheel
+  }
+}
+
+test "`look` and `diary` deny only the numbers that no wheel ever had" {
+  finished_count = each(10, 5_000, 5_001, 5_200)
+  shelves = layout.all_shelves()
+  var cave = new_cave(), made = Set<WheelId>(), finished = List<WheelId>()
+  var rng = random.new(each(1, 2))
+
+  // Wheels finish in any order, and some are left in the cave.
+  while finished.size < finished_count {
+    shelf = shelves[rng.below(shelves.size)]
+    if cave.floor.wheel_on(shelf) is some(wheel) {
+      finish(edit cave, wheel)
+      finished.push(wheel)
+    } else {
+      made.add(add_wheel(edit cave, shelf))
+    }
+  }
+
+  forgotten = finished.filter(wheel => not cave.finished.has(wheel))
+  expect forgotten.size == max(finished_count - 5_000, 0)
+  for number in -2..=made.size + 2 {
+    for (verb, record) in [("look", "#{number} "), ("diary", "day ")] {
+      answer = reply(edit cave, "ann", "{verb} {number}")
+      if forgotten.has(WheelId(number)) {
+        expect answer == record_gone
+      } else if made.has(WheelId(number)) {
+        expect answer.starts_with(record)
+      } else {
+        expect answer == no_such_wheel
+      }
+    }
   }
 }
