@@ -53,4 +53,5 @@ None.
 - The judges name only a wheel's four longest stays, sags and spells of cracking. If there were other sags, the report ends with their count and cost.
 - The market pays a style's value times the score, for whichever style pays best. A wheel can be sold after one night, and is sold for its owner after 60.
 - A member keeps their latest 20 verdict notices (from a fair, or the sale at 60 days), and their latest 20 other notices besides. `news` shows them in one list, in the order they were sent.
+- When the archive is full, the finished wheel with the lowest number is forgotten, whenever it finished. Only `look` and `diary` say that its record is gone. Other commands answer as for a number that no wheel ever had.
 - The cave has room for 10,000 members, and keeps 5,000 finished wheels. One address may join 100 times at once and then 30 times an hour, and a member may make 20 offers at once and then 6 a minute. Entrusting counts as an offer. A try holds a place in its limit until it's answered. It gives that back if the answer is `No:`, even for a failing disk, and keeps it after `Trouble:`, since it may have been saved.

@@ -104,6 +104,7 @@ That no real command or night is refused by these is only tested. A night that w
 - That a command's reply says what it did, that a sample is held against the right style, and that a member's wheels are counted rightly for the limit on shelves.
 - That `look`, `status`, the diary, the dawn reminder and the notices tell of terms and tenders as they should, and that terms end when a night sends their wheel out.
 - That `offers`, `status` and a refused `accept` or `decline` list just a member's open offers, with the right numbers and shelves, and that a move gives its offer's new number, sends no notice and doesn't count as an offer.
+- That `look` and `diary` say that a record is gone for just the wheels that the cave has forgotten.
 - That a night sends a wheel to market only once it's 60 days old.
 - That the judges' report puts each period into true words and dates, gives the count and cost of the other sags, mentions cracks if there were any, and picks the right sources for each mold.
 - The climate, that molds do spread and how they grow, the marks and the ribbons.

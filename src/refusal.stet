@@ -2,6 +2,7 @@
 import error
 import ./floor { Offer }
 import ./makers
+import ./state
 import ./styles { Style }
 import ./tending
 import ./wording
@@ -17,6 +18,7 @@ pub type Refusal =
   | wrong_password
   | door_is_busy
   | no_such_wheel
+  | record_gone
   | not_your_wheel
   | shelf_taken
   | no_more_shelves
@@ -51,6 +53,10 @@ pub fn Refusal.explanation(self) -> Text {
     :wrong_password => "that name and password don't match."
     :door_is_busy => "your password can't be checked just now. Try again shortly."
     :no_such_wheel => "there's no such wheel in the cave."
+    :record_gone => {
+      kept = state.max_finished_wheels.with_commas()
+      "that wheel's record is gone. The cave keeps only {kept} finished wheels."
+    }
     :not_your_wheel => "that wheel isn't yours."
     :shelf_taken => "there's already a wheel on that shelf."
     :no_more_shelves => "you may rent {makers.max_shelves} shelves, or one while you're in debt."

@@ -22,7 +22,7 @@ const notices_kept = 20  // of each kind, for each member
 
 // Beyond this, the oldest is forgotten. That's never one that has just been judged, because fewer
 // wheels than this can finish in one wheel's lifetime.
-const max_finished_wheels = 5_000
+pub const max_finished_wheels = 5_000
 expect max_finished_wheels > layout.all_shelves().size * (verdicts.oldest_age + 1)
 
 pub type State {
@@ -176,6 +176,11 @@ pub fn State.add_wheel(edit self, owner: Name, shelf: Shelf, life: Life) -> Whee
 }
 
 pub spec fn State.is_next_wheel(self, wheel: WheelId) -> Bool { Int(wheel) == @wheels_made + 1 }
+
+// Whether there was such a wheel, but the archive has dropped it.
+pub fn State.has_forgotten(self, wheel: WheelId) -> Bool {
+  1 <= Int(wheel) <= @wheels_made and not @lives.has(wheel) and not @finished.has(wheel)
+}
 
 pub fn State.life(self, wheel: WheelId) -> Life {
   @lives.get(wheel) else panic("a wheel that's on a shelf has a record")

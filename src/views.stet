@@ -8,6 +8,7 @@ import ./life { Arrival, Care, Life }
 import ./makers { Name }
 import ./molds { Mold }
 import ./protocol { Query }
+import ./refusal { Refusal }
 import ./report
 import ./state { State }
 import ./styles { Style }
@@ -21,6 +22,7 @@ pub fn show(state: State, maker: Name, query: Query) -> Text {
     :news => latest_notices(state, maker)
     :standings => standings(state)
     :map => map(state, maker)
+    :wheel(wheel) | :diary(wheel) if state.has_forgotten(wheel) => fail Refusal.record_gone
     :wheel(wheel) => look_at_wheel(state, wheel)
     :shelf(shelf) => look_at_shelf(state, shelf)
     :styles => style_guide()
