@@ -99,6 +99,39 @@ def move_among_offers(players):
             assert players[0].say(f"{verb} {number - 1}").endswith(f"still open:\n{offers}")
 
 
+def await_reply(player, line, is_awaited):
+    """Repeats a line until enough nights have passed."""
+    deadline = time.monotonic() + 120
+    while not is_awaited(reply := player.say(line)):
+        assert time.monotonic() < deadline, "the days aren't passing"
+        time.sleep(0.02)
+    return reply
+
+
+def make_and_sell(player, shelf, count):
+    for _ in range(count):
+        wheel = re.match(r"You press wheel #(\d+)", player.say(f"make plain {shelf}"))[1]
+        await_reply(player, f"sell {wheel}", lambda reply: "has to spend a night" not in reply)
+
+
+def overfill_the_archive(ann):
+    """Finishes 5,000 wheels after Ann's #1. It takes a member for each shelf, as all go into debt."""
+    records = [ann.say("look 1"), ann.say("diary 1")]
+    players = [Player("join", name + letter) for name in NAMES for letter in "abcd"]
+    counts = [len(range(at, 4999, len(SHELVES))) for at in range(len(SHELVES))]
+    with ThreadPoolExecutor(len(SHELVES)) as pool:
+        list(pool.map(make_and_sell, players, SHELVES, counts))
+    assert [ann.say("look 1"), ann.say("diary 1")] == records
+    make_and_sell(players[0], "A1", 1)
+
+
+def check_first_wheel_is_forgotten(ann, news):
+    gone = "No: that wheel's record is gone. The cave keeps only 5,000 finished wheels.\n"
+    assert ann.say("look 1") == ann.say("diary 1") == gone
+    assert ann.say("turn 1") == ann.say("look 99999") == "No: there's no such wheel in the cave.\n"
+    assert ann.say("news") == news
+
+
 with ThreadPoolExecutor(len(NAMES)) as pool:
     with Server("--day", "8760h"):
         players = list(pool.map(lambda name: Player("join", name), NAMES))
@@ -134,3 +167,17 @@ with ThreadPoolExecutor(len(NAMES)) as pool:
 
     with Server("--day", "8760h", "--data", "second-cave"):
         move_among_offers(list(pool.map(lambda name: Player("join", name), NAMES)))
+
+with Server("--day", "8760h", "--data", "third-cave"):
+    ann = Player("join", "ann")
+    ann.say("make white c6")
+    assert "is promised" in ann.say("promise 1 bloomy 7")
+
+with Server("--day", "100ms", "--data", "third-cave"):
+    ann = Player("login", "ann")
+    news = await_reply(ann, "news", lambda reply: "See `look 1`." in reply)
+    overfill_the_archive(ann)
+    check_first_wheel_is_forgotten(ann, news)
+
+with Server("--day", "8760h", "--data", "third-cave"):
+    check_first_wheel_is_forgotten(Player("login", "ann"), news)
