@@ -11,6 +11,12 @@ A game for several players, who age cheeses in one cellar of 72 shelves. It's co
 
 Anyone who can reach the server may join, so the cave is for a group whose members trust each other. One person with 18 accounts could take every shelf. And since a tender's fee is paid even by a member in debt, a spare account could pay its maker without end.
 
+It has these limits too:
+- Only 5,000 finished wheels are kept. For an older one, `look` and `diary` say that its record is gone, though its verdict may still be in your `news`.
+- Someone who shares your address, as behind a tunnel, can hold off your sign-in with wrong passwords.
+- A line left half sent for five minutes closes even a member's connection.
+- After a crash, a save that's been cut short, as by a bad copy, may open as an older cave.
+
 ## Playing
 
 Connect with a line-by-line client, such as `nc 127.0.0.1 7000`, and type:

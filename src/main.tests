@@ -648,6 +648,19 @@ test "a stranger's line that isn't a command closes the connection" {
   })
 }
 
+test "a line left half sent for five minutes closes a member's connection, and silence doesn't" {
+  with_server(() => {
+    join(["ann", "bo"])
+    _ = write_bytes("ann", "make wh", 1s)
+    wait(295s)
+    expect listen("ann") == ""
+
+    goodbye = write_bytes("ann", "", 5s)
+    expect goodbye.bytes() == "* You were quiet for too long. Goodbye.\n" and goodbye.is_closed()
+    expect send("bo", "offers") == "You have no open offers."
+  })
+}
+
 test "a shutdown doesn't wait for an idle client" {
   with_server(() => {
     _ = knock("a", "join ann curds-and-whey")
