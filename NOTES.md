@@ -1,7 +1,7 @@
 # Notes
 
 ## Open questions
-None.
+- **Should `styles` say to scrub a used board?** Rule 12 is taken to be about boards and brushes as they are in a new cave. A blue wheel that's made by its recipe on C5, just after a bloomy one was aged there, scores 27, or 100 if its board is scrubbed. Grades have to stay as they are, and `styles` has the owner's words, which only warn that mold comes from boards and brushes.
 
 ## Rules that must always hold
 1. My cheese's grade follows from its recorded conditions and care. Whose it is makes no difference, and the same care with the same spores earns the same grade, whoever gave it.
@@ -29,7 +29,7 @@ None.
 - A wheel can be turned once and washed once a day, whoever does it, and both take effect overnight. Only the shelf that it spends the night on counts.
 - A soft wheel sags from its fourth night without a turn, and a young one cracks in air under 80% humidity. Neither heals.
 - Each day of sampling makes one bore. The first two are free, and each later one costs 3 points. A bore or a crack helps blue to grow.
-- In a recipe, the middle of the cave is bays 4 to 8, and the back is bays 9 to 12, corners included. A recipe takes the boards and the brush to be as in a new cave.
+- In a recipe, the middle of the cave is bays 4 to 8, and the back is bays 9 to 12, corners included.
 - Air carries mold and moisture to the four shelves beside a wheel. It carries most mold toward the back.
 - Mold on a board fades, except in the damp corners (A11, A12, F11 and F12), whose boards begin with wild grey. Each member has their own brush, which keeps its mold until it's rinsed.
 - A swap trades shelves, and not owners.

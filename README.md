@@ -28,7 +28,7 @@ Connect with a line-by-line client, such as `nc 127.0.0.1 7000`, and type:
     turn 1
     map
 
-That presses wheel #1 with a white starter on shelf C6, and promises it as a bloomy cheese to the fair on day 14. (In an older cave, use the number that `make` gives you, and a day from `fairs`.) Turn it every third day, and `look 1` to see what it's catching. Next time, come in with `login ann curds-and-whey`. `help` lists the rest, such as `wash`, `sample`, `move`, `swap` and `sell`.
+That presses wheel #1 with a white starter on shelf C6, and promises it as a bloomy cheese to the fair on day 14. (In an older cave, use the number that `make` gives you, and a day from `fairs`.) Turn it every third day, and `look 1` to see what it's catching. If an earlier wheel left mold on its board, `scrub 1`. Next time, come in with `login ann curds-and-whey`. `help` lists the rest, such as `wash`, `sample`, `move`, `swap` and `sell`.
 
 Here's part of the report on a wheel that had a blue neighbor:
 
@@ -114,7 +114,7 @@ That no real command or night is refused by these is only tested. A night that w
 - That a night sends a wheel to market only once it's 60 days old.
 - That the judges' report puts each period into true words and dates, gives the count and cost of the other sags, mentions cracks if there were any, and picks the right sources for each mold.
 - The climate, that molds do spread and how they grow, the marks and the ribbons.
-- That each recipe in `styles`, followed by its words and with no other neighbors, scores at least 75 from every shelf that it allows.
+- That each recipe in `styles`, followed by its words in a new cave with no other neighbors, scores at least 75 from every shelf that it allows.
 - That no reply depends on a password's hash, and that no password is logged or sent back. The compiler also lets only the sign-in code ask for a hash.
 - That `news` has a member's latest 20 verdicts and 20 other notices, in order, and that each notice has the right kind, even one from an older cave.
 - Signing in, the limits on joins, offers and entrusting, and players who act at once.
