@@ -1,8 +1,5 @@
 # Notes
 
-## Open questions
-- **Should `styles` say to scrub a used board?** Rule 12 is taken to be about boards and brushes as they are in a new cave. A blue wheel that's made by its recipe on C5, just after a bloomy one was aged there, scores 27, or 100 if its board is scrubbed. Grades have to stay as they are, and `styles` has the owner's words, which only warn that mold comes from boards and brushes.
-
 ## Rules that must always hold
 1. My cheese's grade follows from its recorded conditions and care. Whose it is makes no difference, and the same care with the same spores earns the same grade, whoever gave it.
 2. Mold reaches my wheel only from a real source: its own starter culture, a neighbor's rind, the board under it, or a brush that picked it up.
@@ -15,7 +12,7 @@
 9. A fee only moves coins from owner to tender, at the rate that I set, for a chore really done, and at most once a day for a wheel.
 10. A move shifts only the wheel that I name, and a wheel has at most one offer out.
 11. `offers` and `status` always show where both wheels of an offer are now.
-12. A wheel that I make and turn as `styles` says, with no other neighbors, scores at least 75 from every shelf that its recipe allows.
+12. A wheel that I make and turn as `styles` says, with no other neighbors, scores at least 75 from every shelf that its recipe allows, so long as the boards and brushes are as they are in a new cave.
 13. A try that's answered `No:` changes nothing, and uses up none of my limit on offers or joins.
 
 ## Other rules
