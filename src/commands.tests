@@ -1,4 +1,4 @@
-import ./play { new_cave, pass_nights, play, say }
+import ./play { new_cave, pass_nights, play, reply, say }
 
 test "a wheel is made on a free shelf, and shows on the map" {
   var cave = new_cave()
@@ -84,4 +84,37 @@ test "a sample is held against the style that's asked for, or else the one that 
   play(edit cave, "ann", ["make red c9", "promise 1 {promised} 21"])
   expect say(edit cave, "ann", "sample 1 {asked}").contains("\nAs {asked}, ")
   expect say(edit cave, "ann", "sample 1").contains("\nAs {promised}, ")
+}
+
+test "a refused sale, swap or promise says why" {
+  var cave = new_cave()
+  play(edit cave, "ann", ["make white c6", "make red c9"])
+  for (line, answer) in [
+    ("sell 1", "No: a wheel has to spend a night in the cave first."),
+    ("swap 1 2", "No: both wheels are yours. Use `move`."),
+    ("promise 1 bloomy 15", "No: there's no fair on that day. See `fairs`."),
+    ("promise 1 bloomy 0", "No: entries for that fair have closed."),
+    ("promise 1 bloomy 63", "No: that wheel would be too old by then."),
+  ] {
+    expect reply(edit cave, "ann", line) == answer
+  }
+
+  // The wheel is still too fresh as well.
+  play(edit cave, "ann", ["promise 1 bloomy 14"])
+  expect reply(edit cave, "ann", "sell 1")
+    == "No: that wheel is promised to a fair, and a promise is binding."
+}
+
+test "a command with the wrong words is answered with its form, and what its words can be" {
+  var cave = new_cave()
+  expect reply(edit cave, "ann", "make") == """
+    No: say it as `make CULTURE SHELF`.
+    A culture is white, blue, red, grey or plain.
+    Shelves run from A1 to F12.
+    """
+  expect reply(edit cave, "ann", "promise 1 cheddar 14") == """
+    No: say it as `promise WHEEL STYLE DAY`.
+    A wheel goes by its number.
+    The styles are bloomy, blue, washed, tomme, alpine, marbled, harlequin.
+    """
 }

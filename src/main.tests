@@ -456,6 +456,22 @@ test "entrusting shares the limit on offers, and doesn't count if it's refused" 
   })
 }
 
+test "a spent limit on offers comes before any other fault, and doesn't stop a release" {
+  with_server(() => {
+    join(["ann", "bo", "cy"])
+    for line in ["make red c9", "wash 1", "entrust 1 bo 5 1"] { _ = send("ann", line) }
+    _ = listen("bo")
+    expect send("bo", "wash 1") == "No: you may only turn that wheel."
+
+    for _ in 0..19 {
+      expect send("ann", "entrust 1 bo 5 1").starts_with("bo may turn")
+    }
+
+    expect send("ann", "entrust 9 zed 99 99") == "No: you've made a lot of offers. Wait a minute."
+    expect send("ann", "release 1") == "bo no longer tends ann's #1."
+  })
+}
+
 test "offers don't push a verdict out of the news, before or after a restart" {
   verdict: List<Text> = [
     "Day 14: #1 scored 76 as bloomy: silver and best in show at the Blossom Fair, for 119 coins. See `look 1`.",
@@ -658,6 +674,27 @@ test "a line left half sent for five minutes closes a member's connection, and s
     goodbye = write_bytes("ann", "", 5s)
     expect goodbye.bytes() == "* You were quiet for too long. Goodbye.\n" and goodbye.is_closed()
     expect send("bo", "offers") == "You have no open offers."
+  })
+}
+
+// Sends text, and returns all that comes back before the server closes the connection.
+fn last_words(connection: Str, text: Str) -> Text {
+  reply = write_bytes(connection, text, 5s)
+  expect reply.is_closed()
+  reply.bytes().utf8_lossy()
+}
+
+test "the server says why it closes a connection" {
+  with_server(() => {
+    join(["ann", "bo", "cy"])
+    _ = exchange("stranger", "")
+    expect last_words("stranger", "hello\n")
+      == "No: that isn't a way in. Say `join NAME PASSWORD` to become a member, or `login NAME PASSWORD`.\n\n"
+    expect last_words("ann", "quit\n") == "Goodbye.\n\n"
+    expect last_words("bo", "{"q".repeat(300)}\n") == "* That line is too long. Goodbye.\n"
+
+    send_sigterm()
+    expect last_words("cy", "") == "* The cave is closing for now.\n"
   })
 }
 

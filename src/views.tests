@@ -16,6 +16,57 @@ test "status shows a member's own purse and wheels, and what needs doing" {
   expect squeezed(say(edit cave, "cy", "standings")) == ["1 cy 100", "2 ann 87", "2 bo 87"]
 }
 
+test "`look` at a shelf gives its air and board, and then its wheel" {
+  var cave = new_cave()
+  expect say(edit cave, "ann", "look a12")
+    == "A12 is in a damp corner. Air: 14C 96%. Board: 60% grey.\nIt's free."
+
+  play(edit cave, "ann", ["make plain a12"])
+  expect say(edit cave, "ann", "scrub 1")
+    == "You scrub the board of A12 clean, and set #1 back on it."
+  expect say(edit cave, "ann", "rinse") == "You scald your brush. It's clean."
+  expect say(edit cave, "ann", "look a12") == """
+    A12 is in a damp corner. Air: 14C 96%. Board: clean.
+    #1 is ann's, on A12. It's 0 days old.
+    Starter: plain. Rind: clean.
+    It's evenly shaped.
+    """
+}
+
+test "`look` at a neglected wheel shows its damage, and that it wants turning" {
+  var cave = new_cave()
+  play(edit cave, "ann", ["make plain c1"])
+  pass_nights(edit cave, 4)
+  expect say(edit cave, "bo", "look 1") == """
+    #1 is ann's, on C1. It's 4 days old.
+    Starter: plain. Rind: clean.
+    It's a little lopsided, with 4 cracks.
+    It wants turning today.
+    """
+}
+
+test "`fairs` lists the coming fairs, their entries and the prizes" {
+  var cave = new_cave()
+  play(edit cave, "ann", ["make white c6", "promise 1 bloomy 14"])
+  pass_nights(edit cave, 4)
+  expect say(edit cave, "bo", "fairs") == """
+    Today is day 5.
+    Day 7: the Carnival, featuring harlequin (entries closed)
+    Day 14: the Blossom Fair, featuring bloomy
+      ann's #1 (bloomy)
+    Day 21: the Miners' Fair, featuring blue
+    Day 28: the Abbey Fair, featuring washed
+    Day 35: the Shepherds' Fair, featuring tomme
+    Day 42: the Masons' Fair, featuring marbled
+    Day 49: the Mountain Fair, featuring alpine
+    Day 56: the Carnival, featuring harlequin
+    Day 63: the Blossom Fair, featuring bloomy
+    Every fair takes every style, until 3 days before. A score under 50 earns nothing.
+    A ribbon pays 1.5 times the market price, or double for the featured style,
+    and a coin for each day's notice. Best in show pays 30 more.
+    """
+}
+
 test "news goes to the member that it concerns, who keeps the latest twenty notices" {
   var cave = new_cave()
   play(edit cave, "ann", ["make plain c6"])
