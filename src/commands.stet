@@ -2,7 +2,7 @@
 // command is refused, and returns its reply.
 import ./command_rules
 import ./fairs
-import ./floor { Floor, Spot, WheelId }
+import ./floor { Floor, OfferId, Spot, WheelId }
 import ./grading
 import ./layout { Shelf }
 import ./life { Care, Life }
@@ -169,56 +169,16 @@ pub fn run(edit state: State, maker: Name, command: Command) -> Text {
     :turn(wheel) => turn(edit state, maker, wheel)
     :wash(wheel) => wash(edit state, maker, wheel)
     :sample(wheel, style) => sample(edit state, maker, wheel, style)
-    :rinse => {
-      state.set_brush(maker, Molds {})
-      "You scald your brush. It's clean."
-    }
-    :scrub(wheel) => {
-      shelf = state.floor.own_shelf(maker, wheel)
-      state.set_board(shelf, Molds {})
-      "You scrub the board of {shelf} clean, and set #{wheel} back on it."
-    }
-    :move(wheel, shelf) => {
-      reply = "You carry #{wheel} to {shelf}."
-      offer = state.floor.move(maker, wheel, shelf) else return reply
-      "{reply}\nYour offer to {offer.to.spot.owner} goes with it, as offer {offer.id}."
-    }
-    :swap(mine, theirs) => {
-      offer = state.floor.offer(maker, mine, theirs)
-      state.tell(
-        offer.to.spot.owner,
-        :other,
-        "{wording.offer(offer)} To agree, `accept {offer.id}`.",
-      )
-      "{wording.offer(offer)}\nNothing moves until {offer.to.spot.owner} accepts."
-    }
-    :accept(id) => {
-      offer = state.floor.accept(maker, id)
-      state.tell(
-        offer.from.spot.owner,
-        :other,
-        "{maker} accepted offer {id}. {wording.swap(offer)}",
-      )
-      wording.swap(offer)
-    }
-    :decline(id) => {
-      offer = state.floor.decline(maker, id)
-      other = if offer.from.spot.owner == maker { offer.to } else { offer.from }
-      state.tell(other.spot.owner, :other, "{maker} called off offer {id}.")
-      "Offer {id} is off."
-    }
-    :promise(wheel, style, fair_day) => {
-      made_on = own_life(state, maker, wheel).made_on
-      promise = fairs.promise(style, fair_day, state.today, made_on)
-      state.add_promise(wheel, promise)
-      "#{wheel} is {wording.promise(promise)}. It will be collected that morning."
-    }
+    :rinse => rinse(edit state, maker)
+    :scrub(wheel) => scrub(edit state, maker, wheel)
+    :move(wheel, shelf) => move(edit state, maker, wheel, shelf)
+    :swap(mine, theirs) => offer_swap(edit state, maker, mine, theirs)
+    :accept(id) => accept(edit state, maker, id)
+    :decline(id) => decline(edit state, maker, id)
+    :promise(wheel, style, fair_day) => promise(edit state, maker, wheel, style, fair_day)
     :sell(wheel) => sell(edit state, maker, wheel)
-    :entrust(wheel, name, last_day, fee, may_wash) => {
-      _ = state.floor.own_shelf(maker, wheel)
-      tender = other_member(state, maker, name)
-      entrust(edit state, maker, wheel, tending.terms(tender, last_day, fee, may_wash, state.today))
-    }
+    :entrust(wheel, name, last_day, fee, may_wash) =>
+      entrust(edit state, maker, wheel, name, last_day, fee, may_wash)
     :release(wheel) => release(edit state, maker, wheel)
   }
 }
@@ -263,6 +223,14 @@ spec fn is_agreed_swap(
   }
 }
 
+// The record of a wheel, provided that it's this maker's.
+fn own_life(state: State, maker: Name, wheel: WheelId) -> Life {
+  state.floor.check_owner(maker, wheel)
+  state.life(wheel)
+}
+
+// ## Making and care
+
 fn make(edit state: State, maker: Name, culture: Mold?, shelf: Shelf) -> Text {
   if state.floor.wheels_of(maker).size >= state.maker(maker).shelf_allowance() {
     fail Refusal.no_more_shelves
@@ -271,12 +239,6 @@ fn make(edit state: State, maker: Name, culture: Mold?, shelf: Shelf) -> Text {
   wheel = state.add_wheel(maker, shelf, Life { culture, made_on: state.today })
   state.pay(maker, -makers.milk_price)
   "You press wheel #{wheel} and set it on {shelf}. The milk cost {makers.milk_price} coins."
-}
-
-// The record of a wheel, provided that it's this maker's.
-fn own_life(state: State, maker: Name, wheel: WheelId) -> Life {
-  _ = state.floor.own_shelf(maker, wheel)
-  state.life(wheel)
 }
 
 // The terms that let this maker handle a wheel, or none if it's their own. Anyone else is refused.
@@ -338,6 +300,53 @@ fn sample(edit state: State, maker: Name, wheel: WheelId, asked: Style?) -> Text
     """
 }
 
+fn rinse(edit state: State, maker: Name) -> Text {
+  state.set_brush(maker, Molds {})
+  "You scald your brush. It's clean."
+}
+
+fn scrub(edit state: State, maker: Name, wheel: WheelId) -> Text {
+  shelf = state.floor.own_shelf(maker, wheel)
+  state.set_board(shelf, Molds {})
+  "You scrub the board of {shelf} clean, and set #{wheel} back on it."
+}
+
+// ## Moves and swaps
+
+fn move(edit state: State, maker: Name, wheel: WheelId, shelf: Shelf) -> Text {
+  reply = "You carry #{wheel} to {shelf}."
+  offer = state.floor.move(maker, wheel, shelf) else return reply
+  "{reply}\nYour offer to {offer.to.spot.owner} goes with it, as offer {offer.id}."
+}
+
+fn offer_swap(edit state: State, maker: Name, mine: WheelId, theirs: WheelId) -> Text {
+  offer = state.floor.offer(maker, mine, theirs)
+  state.tell(offer.to.spot.owner, :other, "{wording.offer(offer)} To agree, `accept {offer.id}`.")
+  "{wording.offer(offer)}\nNothing moves until {offer.to.spot.owner} accepts."
+}
+
+fn accept(edit state: State, maker: Name, id: OfferId) -> Text {
+  offer = state.floor.accept(maker, id)
+  state.tell(offer.from.spot.owner, :other, "{maker} accepted offer {id}. {wording.swap(offer)}")
+  wording.swap(offer)
+}
+
+fn decline(edit state: State, maker: Name, id: OfferId) -> Text {
+  offer = state.floor.decline(maker, id)
+  other = if offer.from.spot.owner == maker { offer.to } else { offer.from }
+  state.tell(other.spot.owner, :other, "{maker} called off offer {id}.")
+  "Offer {id} is off."
+}
+
+// ## Fairs and the market
+
+fn promise(edit state: State, maker: Name, wheel: WheelId, style: Style, fair_day: Int) -> Text {
+  made_on = own_life(state, maker, wheel).made_on
+  given = fairs.promise(style, fair_day, state.today, made_on)
+  state.add_promise(wheel, given)
+  "#{wheel} is {wording.promise(given)}. It will be collected that morning."
+}
+
 fn sell(edit state: State, maker: Name, wheel: WheelId) -> Text {
   life = own_life(state, maker, wheel)
   if state.promises.has(wheel) { fail Refusal.promised }
@@ -345,13 +354,26 @@ fn sell(edit state: State, maker: Name, wheel: WheelId) -> Text {
   report.full(wheel, state.finish(wheel, verdicts.at_market(life)))
 }
 
+// ## Tenders
+
 fn other_member(state: State, maker: Name, typed_name: Str) -> Name {
   name = Name.of(typed_name) else fail Refusal.no_such_tender
   if name == maker or not state.makers.has(name) { fail Refusal.no_such_tender }
   name
 }
 
-fn entrust(edit state: State, owner: Name, wheel: WheelId, terms: Terms) -> Text {
+fn entrust(
+  edit state: State,
+  owner: Name,
+  wheel: WheelId,
+  typed_name: Str,
+  last_day: Int,
+  fee: Int,
+  may_wash: Bool,
+) -> Text {
+  state.floor.check_owner(owner, wheel)
+  tender = other_member(state, owner, typed_name)
+  terms = tending.terms(tender, last_day, fee, may_wash, state.today)
   if state.terms(wheel) is some(earlier) and earlier.tender != terms.tender {
     state.tell(earlier.tender, :other, wording.end_of_terms(owner, wheel, earlier))
   }

@@ -90,6 +90,9 @@ pub fn Floor.own_shelf(self, maker: Name, wheel: WheelId) -> Shelf {
   spot.shelf
 }
 
+// Refuses a wheel that isn't in the cave, or isn't this maker's.
+pub fn Floor.check_owner(self, maker: Name, wheel: WheelId) { _ = @own_shelf(maker, wheel) }
+
 pub spec fn Floor.is_free(self, shelf: Shelf) -> Bool {
   every _, spot in @spots { spot.shelf != shelf }
 }
@@ -152,7 +155,7 @@ pub fn Floor.move(edit self, maker: Name, wheel: WheelId, shelf: Shelf) -> Offer
     every offer in @offers { (old @offers).has(offer) or result == offer }
   }
 
-  _ = @own_shelf(maker, wheel)
+  @check_owner(maker, wheel)
   if @wheel_on(shelf) is not none { fail Refusal.shelf_taken }
   asked_for = @offers.first_where(offer => offer.from.wheel == wheel)?.to.wheel
   @offers.retain(offer => not offer.involves(wheel))
