@@ -1,8 +1,8 @@
 // The commands that change the cave. Each edits a draft of the State, which is discarded if the
 // command is refused, and returns its reply.
-import ./command_rules
+import ./command_rules as rules
 import ./fairs
-import ./floor { Floor, OfferId, Spot, WheelId }
+import ./floor { OfferId, WheelId }
 import ./grading
 import ./layout { Shelf }
 import ./life { Care, Life }
@@ -11,7 +11,6 @@ import ./molds { Mold, Molds }
 import ./protocol { Command }
 import ./refusal { Refusal }
 import ./report
-import ./sources
 import ./spread
 import ./state { State }
 import ./styles { Style }
@@ -22,147 +21,16 @@ import ./wording
 pub fn run(edit state: State, maker: Name, command: Command) -> Text {
   spec before = old state
 
-  // A command is refused only for the reasons that the rules give.
-  claim succeeds == command_rules.is_allowed(before, maker, command)
-
-  // It acts on the wheel, style, day, shelf, offer or terms that it names, and leaves all other
-  // promises, terms, spots, boards, offers and brushes as they were.
-  claim if succeeds {
-    every wheel: WheelId {
-      state.promises.row(wheel) == command_rules.promise_after(before, command, wheel)
-    }
-  }
-
-  claim if succeeds {
-    every wheel: WheelId {
-      state.terms(wheel) == command_rules.terms_after(before, command, wheel)
-    }
-  }
-
-  claim if succeeds {
-    every wheel: WheelId {
-      command_rules.is_spot_after(before, maker, command, wheel, state.floor.spots.get(wheel))
-    }
-  }
-
-  claim if succeeds {
-    every shelf: Shelf {
-      state.board(shelf) == command_rules.board_after(before, command, shelf)
-    }
-  }
-
-  claim if succeeds {
-    every offer in before.floor.offers {
-      state.floor.offers.has(offer) or command_rules.ends_offer(state, command, offer)
-    }
-  }
-
-  claim if succeeds and command is not :rinse | :wash(_) { state.has_same_brushes(before) }
-  claim if succeeds {
-    command_rules.has_other_effects(before, state, maker, command)
-  }
-
-  // A record gets just the care that the command names, under the member's name unless it's their
-  // wheel. A new one gets just its starter and its date.
-  claim if succeeds {
-    every wheel: WheelId {
-      match before.lives.row(wheel) {
-        some(was) => state.record(wheel) is some(now)
-          and now == Life { ..was, care_today: now.care_today }
-          and is_care_given(
-            was.care_today,
-            now.care_today,
-            wheel,
-            command,
-            before.makers.row(maker)?.brush,
-            if command_rules.owns(before, maker, wheel) { none } else { some(maker) },
-          )
-        none => if state.lives.row(wheel) is some(life) {
-          command is :make(culture, _) and life == Life { culture, made_on: before.today }
-        }
-      }
-    }
-  }
-
-  // Nothing of another member's is touched, except that accepting their offer moves their wheel,
-  // and a chore that they allowed goes in its record.
-  claim if succeeds {
-    every wheel, spot in before.floor.spots {
-      if spot.owner != maker {
-        (state.lives.row(wheel) == before.lives.row(wheel)
-            or command_rules.has_leave(before, maker, command, wheel))
-          and state.promises.row(wheel) == before.promises.row(wheel)
-          and state.board(spot.shelf) == before.board(spot.shelf)
-          and state.floor.spots.get(wheel) is some(now)
-          and (now == spot or is_agreed_swap(before.floor, maker, command, wheel, now))
-      }
-    }
-  }
-
-  claim if succeeds {
-    every other: Name {
-      other == maker or state.makers.row(other)?.brush == before.makers.row(other)?.brush
-    }
-  }
-
-  // Another member's purse changes only as their wheel gets its first chore of the day from a
-  // tender. No command takes that chore out of the record, so they can't be charged twice.
-  claim if succeeds {
-    every other: Name {
-      other == maker
-        or state.makers.row(other)?.coins == before.makers.row(other)?.coins
-        or (command is :turn(wheel) | :wash(wheel)
-          and command_rules.owns(before, other, wheel)
-          and not has_tenders_chore(before.lives.row(wheel))
-          and has_tenders_chore(state.lives.row(wheel)))
-    }
-  }
-
-  claim if succeeds {
-    every wheel: WheelId {
-      if has_tenders_chore(before.lives.row(wheel)) { has_tenders_chore(state.record(wheel)) }
-    }
-  }
-
-  // A chore moves the fee that's due from owner to tender, and no other coins.
-  claim if succeeds and command is :turn(wheel) | :wash(wheel) {
-    every member: Name {
-      if before.makers.row(member) is some(was) {
-        state.makers.row(member) is some(now)
-          and now.coins - was.coins == command_rules.gain_from_chore(before, maker, wheel, member)
-      }
-    }
-  }
-
-  // An offer is only ever made by the owner of the wheel that's offered, for the two that they
-  // named. A move only makes it again for the same two.
-  claim if succeeds {
-    every offer in state.floor.offers {
-      before.floor.offers.has(offer)
-        or (offer.from.spot.owner == maker and command_rules.makes_offer(before, command, offer))
-    }
-  }
-
-  // A sale gives the record's grade, a brush gains only what's on the rind that it washes, and a
-  // record changes only while its wheel is on a shelf. The proofs of `State.rules` need these.
-  claim if succeeds { state.has_only_true_grades(before) }
-  claim if succeeds and command is :wash(wheel) {
-    before.lives.row(wheel) is some(life)
-      and before.makers.row(maker) is some(was)
-      and state.makers.row(maker) is some(now)
-      and sources.comes_from(now.brush, was.brush, life.condition().rind)
-  }
-
-  claim if succeeds {
-    every wheel: WheelId {
-      if before.lives.row(wheel) is not none and not before.floor.spots.has(wheel) {
-        identical(state.lives.row(wheel), before.lives.row(wheel))
-      }
-    }
-  }
-
-  // No command pushes a verdict out of anyone's news.
-  claim if succeeds { state.keeps_verdict_notices(before) }
+  // It's refused only for the reasons that the rules give. Otherwise it does just what it names.
+  claim succeeds == rules.is_allowed(before, maker, command)
+  claim if succeeds { rules.has_right_shelves(before, state, maker, command) }
+  claim if succeeds { rules.has_right_offers(before, state, maker, command) }
+  claim if succeeds { rules.has_right_records(before, state, maker, command) }
+  claim if succeeds { rules.has_right_brushes(before, state, maker, command) }
+  claim if succeeds { rules.has_right_promises_and_terms(before, state, command) }
+  claim if succeeds { rules.has_right_fees(before, state, maker, command) }
+  claim if succeeds { rules.has_right_verdicts(before, state, maker, command) }
+  claim if succeeds { rules.spares_others_wheels(before, state, maker, command) }
 
   match command {
     :make(culture, shelf) => make(edit state, maker, culture, shelf)
@@ -180,46 +48,6 @@ pub fn run(edit state: State, maker: Name, command: Command) -> Text {
     :entrust(wheel, name, last_day, fee, may_wash) =>
       entrust(edit state, maker, wheel, name, last_day, fee, may_wash)
     :release(wheel) => release(edit state, maker, wheel)
-  }
-}
-
-// Of the member who gives the care, only their brush counts. A tender's name is noted.
-spec fn is_care_given(
-  was: Care,
-  now: Care,
-  wheel: WheelId,
-  command: Command,
-  brush: Molds?,
-  tender: Name?,
-) -> Bool {
-  match command {
-    :turn(named) if named == wheel => now == Care { ..was, is_turned: true, turned_by: tender }
-    :sample(named, _) if named == wheel => now == Care { ..was, is_sampled: true }
-    :wash(named) if named == wheel => brush is some(carried)
-      and now == Care { ..was, wash: carried.share(25), washed_by: tender }
-    else => now == was
-  }
-}
-
-spec fn has_tenders_chore(life: Life?) -> Bool {
-  care = life?.care_today else return false
-  (care.is_turned and care.turned_by is not none)
-    or (care.wash is not none and care.washed_by is not none)
-}
-
-// Whether this command accepts an offer to put `wheel` at `now`.
-spec fn is_agreed_swap(
-  floor: Floor,
-  maker: Name,
-  command: Command,
-  wheel: WheelId,
-  now: Spot,
-) -> Bool {
-  any offer in floor.offers {
-    command == :accept(offer.id)
-      and offer.to.spot.owner == maker
-      and offer.from.wheel == wheel
-      and now == Spot { ..offer.from.spot, shelf: offer.to.spot.shelf }
   }
 }
 
