@@ -1,7 +1,8 @@
 // How often a client may do the things that could crowd others out.
 import error
 import server/rate
-import ./refusal { Refusal, is_refusal }
+import ./failures
+import ./refusal { Refusal }
 
 pub data Allowance { pace: rate.Rate, when_spent: Refusal }
 
@@ -17,18 +18,18 @@ pub const offers = Allowance {
 }
 
 // Runs `action` if `who` has any of this allowance left. One that's refused costs them nothing.
-pub fn Allowance.spend(self, who: Str, action: fn() -> Text fails Refusal | error.Error) -> Text {
+pub fn Allowance.spend<T>(self, who: Str, action: fn() -> T fails Refusal | error.Error) -> T {
   receipt = rate.try_charge(@pace, who, 1) else fail @when_spent
-  reply = action() catch e {
-    was_refused = match e {
-      Refusal(_) => true
-      error.Error(failure) => is_refusal(failure)
+  outcome = failures.attempt(action) catch failure {
+    if failure is :refused(_) {
+      rate.refund(@pace, take receipt)
+    } else {
+      rate.commit(take receipt)
     }
 
-    if was_refused { rate.refund(@pace, take receipt) } else { rate.commit(take receipt) }
-    fail e
+    fail failure
   }
 
   rate.commit(take receipt)
-  reply
+  outcome
 }

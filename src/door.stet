@@ -21,12 +21,9 @@ pub fn join(source: u64, typed_name: Str, password: Str) -> Name {
 
   // A refusal costs the client nothing, so one that can be foreseen mustn't cost the server a hash.
   database.state().check_vacancy(name)
-  _ = allowances.joins.spend("{source}", () => {
+  allowances.joins.spend("{source}", () => {
     hash = account.check_and_hash(password, password_rules)
-    state.change(draft => {
-      draft.add_maker(name, hash)
-      ""
-    })
+    state.change(draft => draft.add_maker(name, hash))
   })
 
   name

@@ -1,5 +1,4 @@
 // Why a command was turned down. A refused command changes nothing.
-import error
 import ./floor { Offer }
 import ./makers
 import ./state
@@ -10,6 +9,9 @@ import ./wording
 pub type Refusal =
   | unknown_command  // The first word isn't a command.
   | usage(Text)      // The other words don't fit this form.
+  | rejected(Text)   // A library found this fault in the line, such as a weak password.
+  | unavailable      // The server failed, before it had saved anything.
+  | not_a_way_in
   | bad_name
   | unreadable_password
   | name_taken
@@ -37,14 +39,13 @@ pub type Refusal =
   | no_such_arrangement
   | may_only_turn
 
-// Whether a library's error is a refusal too, because nothing can have been saved. This decides
-// both that the answer is `No:` and that the try uses up no limit.
-pub fn is_refusal(failure: error.Error) -> Bool { failure.status < 500 or failure.had_no_effect() }
-
 pub fn Refusal.explanation(self) -> Text {
   match self {
     :unknown_command => "that isn't a command. Try `help`."
     :usage(form) => "say it as `{form}`.{hints(form)}"
+    :rejected(fault) => "{fault}."
+    :unavailable => "the cave can't do that just now. Try again later."
+    :not_a_way_in => "that isn't a way in. {wording.how_to_enter}"
     :bad_name => "a name is 2 to 16 letters, from a to z."
     :unreadable_password => "that password isn't in UTF-8. Keep to ASCII, or switch to UTF-8."
     :name_taken => "that name is taken."

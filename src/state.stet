@@ -85,7 +85,7 @@ pub State is saved_state.Stored {
 
 // Runs `apply` on a draft of the State, and waits until its edits are on disk. If it's refused,
 // they're discarded.
-pub fn change(apply: pure fn(edit State) -> Text fails Refusal uses nothing) -> Text {
+pub fn change<T: Copy + Owned>(apply: pure fn(edit State) -> T fails Refusal uses nothing) -> T {
   database.change(rules.no_caller(), (state, _) => apply(edit state))
 }
 

@@ -1,6 +1,5 @@
 // Handles one connection. A reply is some lines and then an empty one, and a change gets its reply
 // only once it's on disk. News is sent between replies.
-import error
 import net
 import tasks
 import server/account
@@ -8,12 +7,14 @@ import server/listener
 import ./allowances
 import ./commands
 import ./door
+import ./failures { Failure }
 import ./makers { Name }
 import ./news
 import ./protocol
-import ./refusal { Refusal, is_refusal }
+import ./refusal { Refusal }
 import ./state { database }
 import ./views
+import ./wording
 
 const max_line_size = 256
 
@@ -24,10 +25,8 @@ pub const options: listener.Options = listener.Options {
   limits: tasks.Limits { cpu: :per_slice(10s), memory: account.hash_memory_bytes + (32 << 20) },
 }
 
-const how_to_enter = "Say `join NAME PASSWORD` to become a member, or `login NAME PASSWORD`."
-
 pub fn handle_connection(edit connection: listener.Connection) {
-  reply(edit connection, "You are at the door of the Shared Cheese Cave.\n{how_to_enter}")
+  reply(edit connection, "You are at the door of the Shared Cheese Cave.\n{wording.how_to_enter}")
   name = admit(edit connection) else return
   serve_member(edit connection, name)
 }
@@ -43,13 +42,7 @@ fn serve_member(edit connection: listener.Connection, name: Name) {
     line = read_line_or_news(edit connection, name, seen) else continue
     if line.is_blank() { continue }
 
-    answer = respond(name, line) catch e {
-      match e {
-        Refusal(refusal) => "No: {refusal.explanation()}"
-        error.Error(failure) => explain_failure(failure)
-      }
-    }
-
+    answer = failures.attempt(() => respond(name, line)) catch failure { failure.answer() }
     reply(edit connection, answer else return reply(edit connection, "Goodbye."))
   }
 }
@@ -86,28 +79,21 @@ fn admit(edit connection: listener.Connection) -> Name? {
       continue
     }
 
-    return enter(connection, words) catch e {
-      match e {
-        // The client may be speaking another protocol, so its later lines mustn't run as commands.
-        Refusal(:unknown_command) => {
-          reply(edit connection, "No: that isn't a way in. {how_to_enter}")
-          return none
-        }
-        Refusal(refusal) => {
-          reply(edit connection, "No: {refusal.explanation()}")
-          if refusal is :wrong_password { return none }
-        }
-        error.Error(failure) => reply(edit connection, explain_failure(failure))
-      }
-
+    return failures.attempt(() => enter(connection, words)) catch failure {
+      reply(edit connection, failure.answer())
+      if shuts_the_door(failure) { return none }
       continue
     }
   }
 }
 
+// A connection gets one guess at a password. And a client whose line is no way in may be speaking
+// another protocol, so its later lines mustn't run as commands.
+fn shuts_the_door(failure: Failure) -> Bool { failure is :refused(:wrong_password | :not_a_way_in) }
+
 fn enter(connection: listener.Connection, words: [Str]) -> Name {
   verb = words[0].lower_ascii()
-  if verb != "join" and verb != "login" { fail Refusal.unknown_command }
+  if verb != "join" and verb != "login" { fail Refusal.not_a_way_in }
   [_, name, password] = words else fail Refusal.usage("{verb} NAME PASSWORD")
   if verb == "join" { return door.join(connection.source(), name, password) }
   door.log_in(connection.socket, name, password)
@@ -126,16 +112,6 @@ fn respond(maker: Name, line: Str) -> Text? {
 
 fn carry_out(maker: Name, command: protocol.Command) -> Text {
   state.change(draft => commands.run(edit draft, maker, command))
-}
-
-fn explain_failure(failure: error.Error) -> Text {
-  if failure.status < 500 { return "No: {failure.public_message()}." }
-  Log.line("can't save a change: {failure}")
-  if is_refusal(failure) {
-    return "No: the cave can't do that just now. Try again later."
-  }
-
-  "Trouble: that may or may not have been saved. Check before you try it again."
 }
 
 fn reply(edit connection: listener.Connection, text: Str) {

@@ -9,6 +9,8 @@ import ./molds { Mold, Molds }
 import ./styles { Style }
 import ./tending { Terms }
 
+pub const how_to_enter = "Say `join NAME PASSWORD` to become a member, or `login NAME PASSWORD`."
+
 // Joins items as in "a, b and c".
 pub fn listed(items: [Text]) -> Text {
   [.., last] = items else return ""
