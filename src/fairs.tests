@@ -1,17 +1,6 @@
 import ./floor { WheelId }
-import ./play { new_cave, pass_nights, play, say }
+import ./play { age, new_cave, pass_nights, play, say }
 import ./state { State }
-
-// Turns every wheel each day.
-fn tend_until(edit cave: State, day: Int) {
-  while cave.today < day {
-    for wheel in cave.floor.wheels() {
-      play(edit cave, cave.floor.spots[wheel].owner, ["turn {wheel}"])
-    }
-
-    pass_nights(edit cave, 1)
-  }
-}
 
 fn headline(edit cave: State, wheel: Int) -> Text {
   say(edit cave, "cy", "look {wheel}").lines()[0]
@@ -42,9 +31,9 @@ test "a fair judges each wheel as the style that was promised, and ties share th
   play(edit cave, "bo", ["make white e6", "promise 3 bloomy 14"])
   play(edit cave, "cy", ["make white c1", "promise 4 washed 14"])
   play(edit cave, "ann", ["promise 2 bloomy 14"])
-  tend_until(edit cave, 13)
+  age(edit cave, 12, turn_every: 1)
   expect cave.floor.spots.size == 4
-  tend_until(edit cave, 15)
+  age(edit cave, 2, turn_every: 1)
 
   // The prize is twice the value for the featured style, 13 for the notice and 30 for the win.
   for wheel in [1, 3] {

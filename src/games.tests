@@ -4,7 +4,7 @@ import ./layout { Shelf, all_shelves }
 import ./life { Care, Life, Source }
 import ./makers { Name }
 import ./molds { Mold, Molds }
-import ./play { new_cave, pass_nights, say }
+import ./play { new_cave, pass_nights, reply, say }
 import ./state { State }
 import ./styles { Style }
 import ./tending { Terms }
@@ -285,12 +285,12 @@ test "no answer leaves a member thinking that an open offer is gone" (steps: Lis
   for (who, step) in opening + steps {
     if step is :sleep(more) { pass_nights(edit cave, more + 1) }
     last_number = offers.made.size
-    reply = say(edit cave, names[who], line_for(cave, step, last_number)) catch _ { continue }
+    answer = say(edit cave, names[who], line_for(cave, step, last_number)) catch _ { continue }
     offers.note(cave, step)
 
     // Whoever gives an offer a number is told it.
     if offers.made.size > last_number {
-      expect reply.lower_ascii().contains("offer {offers.made.size}")
+      expect answer.lower_ascii().contains("offer {offers.made.size}")
     }
 
     for name in names { offers.check_refusals(edit cave, name) }
@@ -300,13 +300,13 @@ test "no answer leaves a member thinking that an open offer is gone" (steps: Lis
 // Tries each number that this member can't accept or decline.
 fn OfferBook.check_refusals(self, edit cave: State, name: Name) {
   open = @lines_for(cave, name)
-  var due = "no such offer is open to you. See `offers`."
+  var due = "No: no such offer is open to you. See `offers`."
   if not open.is_empty() { due.add("\nThese are still open:\n{open.join("\n")}") }
   for number in 0..=@made.size + 1 {
     line = open.first_where(shown => shown.starts_with("Offer {number}:"))
-    if line is none { expect answer(edit cave, name, "decline {number}") == due }
+    if line is none { expect reply(edit cave, name, "decline {number}") == due }
     if line?.contains("with {name}'s") != true {
-      expect answer(edit cave, name, "accept {number}") == due
+      expect reply(edit cave, name, "accept {number}") == due
     }
   }
 }
@@ -329,8 +329,8 @@ fn with_next_tender(step: Step) -> Step {
   :entrust(pick, (tender + 1) % 3, days, fee, may_wash)
 }
 
-fn has_numbered_an_offer(reply: Str) -> Bool {
-  reply.starts_with("Offer") or reply.contains("goes with it")
+fn has_numbered_an_offer(answer: Str) -> Bool {
+  answer.starts_with("Offer") or answer.contains("goes with it")
 }
 
 test "the same care gives the same grades, whoever gives it" (steps: List<(Third, Step)>) {
@@ -344,9 +344,9 @@ test "the same care gives the same grades, whoever gives it" (steps: List<(Third
     }
 
     line = line_for(cave, step, offers_made)
-    reply = say(edit cave, names[who], line) catch _ { continue }
+    answer = say(edit cave, names[who], line) catch _ { continue }
     _ = say(edit other, names[(who + 1) % 3], line_for(other, with_next_tender(step), offers_made))
-    if has_numbered_an_offer(reply) { offers_made += 1 }
+    if has_numbered_an_offer(answer) { offers_made += 1 }
   }
 
   pass_nights(edit cave, 9)  // Every promise falls due in this time.
@@ -355,10 +355,6 @@ test "the same care gives the same grades, whoever gives it" (steps: List<(Third
   expect cave.presences() == other.presences()
   expect cave.finished.all().values().map(wheel => (without_tenders(wheel.life), wheel.verdict))
     == other.finished.all().values().map(wheel => (without_tenders(wheel.life), wheel.verdict))
-}
-
-fn answer(edit cave: State, maker: Name, line: Str) -> Text {
-  say(edit cave, maker, line) catch refusal { refusal.explanation() }
 }
 
 const queries = [
@@ -375,20 +371,20 @@ test "no reply or refusal depends on a password's hash" (steps: List<(Third, Ste
     }
 
     line = line_for(cave, step, offers_made)
-    reply = answer(edit cave, names[who], line)
-    expect reply == answer(edit other, names[who], line)
-    if has_numbered_an_offer(reply) { offers_made += 1 }
+    answer = reply(edit cave, names[who], line)
+    expect answer == reply(edit other, names[who], line)
+    if has_numbered_an_offer(answer) { offers_made += 1 }
   }
 
   for name in names {
     for query in queries {
-      expect answer(edit cave, name, query) == answer(edit other, name, query)
+      expect reply(edit cave, name, query) == reply(edit other, name, query)
     }
   }
 }
 
 test "any line is answered or refused" (line: Text) {
   var cave = new_cave()
-  reply = answer(edit cave, "ann", line)
-  expect not reply.trim_end().contains("\n\n")
+  answer = reply(edit cave, "ann", line)
+  expect not answer.trim_end().contains("\n\n")
 }

@@ -1,18 +1,5 @@
 import ./floor { WheelId }
-import ./play { new_cave, pass_nights, play, say }
-import ./state { State }
-
-// Ages Ann's #1, turning it every third day, and washing it then too if `washes` is set.
-fn tend(edit cave: State, nights: Int, washes: Bool = false) {
-  for night in 0..nights {
-    if night % 3 == 0 {
-      play(edit cave, "ann", ["turn 1"])
-      if washes { play(edit cave, "ann", ["rinse", "wash 1"]) }
-    }
-
-    pass_nights(edit cave, 1)
-  }
-}
+import ./play { age, new_cave, pass_nights, play, say }
 
 // One good way to make each style, with Bo's wheels as neighbors. styles.tests tries the recipes.
 fn cooked(style: Style) -> Life {
@@ -20,36 +7,39 @@ fn cooked(style: Style) -> Life {
   match style {
     :bloomy => {
       play(edit cave, "ann", ["make white c6"])
-      tend(edit cave, 14)
+      age(edit cave, 14)
     }
     :blue => {
       play(edit cave, "ann", ["make blue c5", "sample 1"])
-      tend(edit cave, 21)
+      age(edit cave, 21)
     }
     :washed => {
       play(edit cave, "ann", ["make red a11", "scrub 1"])
-      tend(edit cave, 18, washes: true)
+      for _ in 0..6 {
+        play(edit cave, "ann", ["rinse", "wash 1"])
+        age(edit cave, 3)
+      }
     }
     :tomme => {
       play(edit cave, "ann", ["make grey a9"])
-      tend(edit cave, 26)
+      age(edit cave, 26)
     }
     :alpine => {
       play(edit cave, "ann", ["make plain c4"])
-      tend(edit cave, 9)
+      age(edit cave, 9)
       play(edit cave, "ann", ["move 1 c1"])
-      tend(edit cave, 29)
+      age(edit cave, 29)
     }
     :marbled => {
       play(edit cave, "ann", ["make blue c6"])
       play(edit cave, "bo", ["make white c5"])
-      tend(edit cave, 18)
+      age(edit cave, 18)
     }
     :harlequin => {
       play(edit cave, "ann", ["make red c9"])
       play(edit cave, "bo", ["make white c8", "make grey c10"])
-      tend(edit cave, 3, washes: true)
-      tend(edit cave, 17)
+      play(edit cave, "ann", ["wash 1"])
+      age(edit cave, 20)
     }
   }
 
@@ -72,7 +62,7 @@ test "neglect, a stray mold and too many samples each cost points" {
     pass_nights(edit cave, 2)
   }
 
-  tend(edit cave, 8)
+  age(edit cave, 8)
   expect faults(cave.life(WheelId(1)), :bloomy)
     == Faults { rind: 14, paste: 1, ripeness: 0, shape: 9, cracks: 0, bores: 3 }
 }
@@ -81,7 +71,7 @@ test "only its owner may sample a wheel, and learns how it would do" {
   var cave = new_cave()
   play(edit cave, "ann", ["make white c6"])
   expect say(edit cave, "ann", "sample 1").contains("As bloomy, it's 0% ripe")
-  tend(edit cave, 14)
+  age(edit cave, 14)
   expect say(edit cave, "bo", "sample 1") fails :not_your_wheel
   expect say(edit cave, "ann", "sample 1") == """
     You draw a plug from #1. The paste is supple and creamy. It tastes of sweet butter and field mushrooms.

@@ -2,6 +2,7 @@
 import tasks
 import server/scenarios { checkpoint, power_loss, send_sigterm, start, write_bytes }
 import server/scenarios { kill, move_clock, set_disk_fault, wait, write_bytes_until }
+import ./play { squeezed }
 
 with scenarios
 
@@ -221,7 +222,7 @@ test "whatever fails, a swap happens whole or not at all, and a confirmed one is
 // Signs in on a new connection. This is one reply, so it shows the cave at one moment.
 fn status_of(name: Str, connection: Str) -> List<Text> {
   (welcome, _news) = knock(connection, "login {name} curds-and-whey").cut_text("\n\n")
-  welcome.lines()[1..].map(line => line.words().list().join(" "))
+  squeezed(welcome)[1..]
 }
 
 // Cy offers to trade his #2 on F5 with Ann's #1 on C6.
@@ -379,7 +380,7 @@ test "whatever fails, a chore is saved with its fee, and trying again doesn't pa
     retry = send("again", "turn 1")
     was_saved = retry == "No: that's been done to this wheel today."
     expect was_saved or (retry.contains("pays you") and not answer.contains("pays you"))
-    expect send("again", "standings").words().list() == ["1", "bo", "103", "2", "ann", "87"]
+    expect squeezed(send("again", "standings")) == ["1 bo 103", "2 ann 87"]
     expect send("again", "diary 1").ends_with("turned by bo")
   })
 }

@@ -1,5 +1,5 @@
 import ./floor { WheelId }
-import ./play { new_cave, pass_nights, play, say }
+import ./play { new_cave, pass_nights, play, say, squeezed }
 
 test "each night goes into the diary, and costs rent" {
   var cave = new_cave()
@@ -11,7 +11,7 @@ test "each night goes into the diary, and costs rent" {
   pass_nights(edit cave, 1)
 
   expect cave.today == 3 and cave.maker("ann").coins == 88 and cave.maker("bo").coins == 100
-  diary = say(edit cave, "bo", "diary 1").lines().map(line => line.words().list().join(" "))
+  diary = squeezed(say(edit cave, "bo", "diary 1"))
   expect diary[1..] == ["1 C6 10C 85% turned", "2 C1 7C 77%"]
 }
 

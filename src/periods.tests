@@ -1,13 +1,8 @@
 import ./floor { WheelId }
 import ./life { Arrival }
 import ./molds { Molds }
-import ./play { new_cave, pass_nights, play, say }
+import ./play { new_cave, pass_nights, play, rewound, say }
 import ./state { State }
-
-// The wheel as it was on the morning of its day `at`.
-fn rewound(life: Life, at: Int) -> Condition {
-  Life { ..life, days: copy life.days[..at] }.condition()
-}
 
 // Checks a period against the record, without any of the code that found it.
 fn really_happened(period: Period, life: Life, style: Style) -> Bool {

@@ -1,10 +1,13 @@
-// Helpers for tests that play the game on a State, with no server.
+// Helpers that several files of tests share. Most play the game on a State, with no server.
 import server/saved_state
 import ./commands
+import ./floor { WheelId }
+import ./life { Condition, Life }
 import ./makers { Name }
 import ./night
 import ./protocol
 import ./state { State }
+import ./verdicts
 import ./views
 
 // A cave whose members are ann, bo and cy.
@@ -51,3 +54,30 @@ pub fn pass_nights(edit cave: State, count: Int) {
     expect broken_rule(before, cave) is none
   }
 }
+
+// Passes nights, while every wheel is turned by its owner on day 1 and every `turn_every` days
+// after.
+pub fn age(edit cave: State, nights: Int, turn_every: Int = 3) {
+  for _ in 0..nights {
+    if (cave.today - 1) % turn_every == 0 {
+      for wheel in cave.floor.wheels() {
+        play(edit cave, cave.floor.spots[wheel].owner, ["turn {wheel}"])
+      }
+    }
+
+    pass_nights(edit cave, 1)
+  }
+}
+
+// Sells a wheel with none of the checks that `sell` and `State.rules` would make.
+pub fn send_to_market(edit cave: State, wheel: WheelId) {
+  _ = cave.finish(wheel, verdicts.at_market(cave.life(wheel)))
+}
+
+// The wheel as it was on the morning of its day `at`.
+pub fn rewound(life: Life, at: Int) -> Condition {
+  Life { ..life, days: copy life.days[..at] }.condition()
+}
+
+// The lines of a reply, with one space between words.
+pub fn squeezed(text: Str) -> List<Text> { text.lines().map(line => line.words().list().join(" ")) }

@@ -1,14 +1,9 @@
 // Reads the judges' report as a player would, and checks its words against the wheel's record.
 import ./layout { Shelf }
-import ./life { Arrival, Care, Condition }
+import ./life { Arrival, Care }
 import ./molds { Mold }
-import ./play { new_cave, pass_nights, play, say }
+import ./play { new_cave, pass_nights, play, rewound, say, squeezed }
 import ./verdicts
-
-// The wheel as it was on the morning of its day `at`.
-fn rewound(life: Life, at: Int) -> Condition {
-  Life { ..life, days: copy life.days[..at] }.condition()
-}
 
 fn in_words(times: Int) -> Text {
   if times == 1 { "once" } else if times == 2 { "twice" } else { "{times} times" }
@@ -164,7 +159,7 @@ test "the judges and the diary tell air, board and brush apart, and date the was
     "Day 9: stray blue came on the brush.",
     "Days 9-11: it was washed twice, which favors red over other molds.",
   ]
-  expect say(edit cave, "bo", "diary 3").lines()[3].words().list().join(" ")
+  expect squeezed(say(edit cave, "bo", "diary 3"))[3]
     == "9 A12 14C 99% washed grey from the board; white+grey by air from #2; blue from the brush"
 }
 

@@ -2,7 +2,7 @@
 import ./grading
 import ./life { Arrival, Source }
 import ./night
-import ./play { broken_rule, new_cave, pass_nights, play }
+import ./play { broken_rule, new_cave, pass_nights, play, send_to_market }
 
 const promised = WheelId(1)
 const unpromised = WheelId(2)
@@ -26,12 +26,8 @@ fn broken_by(make_edit: fn(edit State) fails Refusal) -> Text? {
 
 fn is_allowed(make_edit: fn(edit State) fails Refusal) -> Bool { broken_by(make_edit) is none }
 
-fn sell(edit cave: State, wheel: WheelId) {
-  _ = cave.finish(wheel, verdicts.at_market(cave.life(wheel)))
-}
-
 test "a wheel can't vanish" {
-  expect is_allowed(cave => sell(edit cave, unpromised))
+  expect is_allowed(cave => send_to_market(edit cave, unpromised))
   expect not is_allowed(cave => { _ = cave.floor.remove(unpromised) })
   expect not is_allowed(cave => {
     _ = cave.floor.remove(unpromised)
@@ -58,7 +54,7 @@ test "a grade can't be made up, or changed later" {
 }
 
 test "a promise can't be dodged" {
-  expect not is_allowed(cave => sell(edit cave, promised))
+  expect not is_allowed(cave => send_to_market(edit cave, promised))
   expect not is_allowed(cave => cave.promises.remove(promised))
 }
 
@@ -137,7 +133,7 @@ test "nobody is paid twice, left unpaid, or let off a charge" {
   expect broken_by(cave => match each(0..7) {
     0 => cave.pay("bo", each(-1, 1))
     1 => {
-      sell(edit cave, unpromised)
+      send_to_market(edit cave, unpromised)
       cave.pay("ann", 1)
     }
     2 => {
@@ -154,7 +150,7 @@ test "nobody is paid twice, left unpaid, or let off a charge" {
       cave.makers.put("ann", ann)
     }
     else => {
-      sell(edit cave, unpromised)
+      send_to_market(edit cave, unpromised)
       cave.pay("ann", -1)
       cave.pay("bo", 1)
     }
@@ -282,7 +278,7 @@ test "the oldest verdict makes way once the archive is full" {
   var cave = new_cave()
   for _ in 0..=max_finished_wheels {
     wheel = cave.add_wheel("ann", Shelf { row: 0, bay: 1 }, Life { culture: none, made_on: 1 })
-    sell(edit cave, wheel)
+    send_to_market(edit cave, wheel)
   }
 
   expect cave.finished.size() == max_finished_wheels

@@ -1,8 +1,7 @@
 import ./floor { WheelId }
 import ./grading
 import ./layout { Shelf, all_shelves }
-import ./play { new_cave, pass_nights, play, say }
-import ./state { State }
+import ./play { age, new_cave, play, say }
 
 test "`styles` gives each recipe on one line, and then says where mold comes from" {
   var cave = new_cave()
@@ -25,14 +24,6 @@ test "`styles` gives each recipe on one line, and then says where mold comes fro
     Every wheel needs turning. Warmer shelves ripen it sooner, and drier ones firm it.
     Milk costs 10 coins, and a shelf 1 a night. At 60 days old, a wheel goes to market.
     """
-}
-
-// Ann turns #1 on day 1, and on every third day after.
-fn age(edit cave: State, nights: Int) {
-  for _ in 0..nights {
-    if cave.today % 3 == 1 { play(edit cave, "ann", ["turn 1"]) }
-    pass_nights(edit cave, 1)
-  }
 }
 
 test "a red wheel between a grey one and a white one sells as harlequin" {

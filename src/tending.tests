@@ -1,6 +1,6 @@
 import ./molds { Molds }
 import ./news
-import ./play { new_cave, pass_nights, play, reply, say }
+import ./play { new_cave, pass_nights, play, reply, say, squeezed }
 import ./state { State }
 
 fn last_line(edit cave: State, maker: Name, line: Str) -> Text {
@@ -128,7 +128,7 @@ test "help explains both commands" {
 
 // The diary's days, with one space between words.
 fn diary(edit cave: State, wheel: Int) -> List<Text> {
-  say(edit cave, "cy", "diary {wheel}").lines()[1..].map(line => line.words().list().join(" "))
+  squeezed(say(edit cave, "cy", "diary {wheel}"))[1..]
 }
 
 test "a tender may do only what the terms allow, wherever the wheel goes" {

@@ -1,13 +1,10 @@
-import ./play { new_cave, pass_nights, play, say }
+import ./play { age, new_cave, pass_nights, play, say }
 
 test "a wheel is sold once, by its owner, and its shelf and offers are freed" {
   var cave = new_cave()
   play(edit cave, "ann", ["make white c6"])
   expect say(edit cave, "ann", "sell 1") fails :too_fresh
-  for _ in 0..7 {
-    play(edit cave, "ann", ["turn 1"])
-    pass_nights(edit cave, 2)
-  }
+  age(edit cave, 14, turn_every: 2)
 
   play(edit cave, "bo", ["make red a1", "swap 2 1"])
   expect say(edit cave, "bo", "sell 1") fails :not_your_wheel

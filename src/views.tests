@@ -1,7 +1,5 @@
 import random
-import ./play { new_cave, pass_nights, play, reply, say }
-
-fn squeezed(text: Str) -> List<Text> { text.lines().map(line => line.words().list().join(" ")) }
+import ./play { new_cave, pass_nights, play, reply, say, send_to_market, squeezed }
 
 test "status shows a member's own purse and wheels, and what needs doing" {
   var cave = new_cave()
@@ -82,9 +80,7 @@ test "the map stays lined up as wheels' numbers grow" {
   var cave = new_cave()
   for n in 1..=1000 {
     play(edit cave, "ann", ["make white c6"])
-    if n < 1000 {
-      _ = cave.finish(WheelId(n), verdicts.at_market(cave.life(WheelId(n))))
-    }
+    if n < 1000 { send_to_market(edit cave, WheelId(n)) }
   }
 
   grid = say(edit cave, "ann", "map").lines()
@@ -109,13 +105,9 @@ test "the standings show ten of the most members that there can be" {
 const no_such_wheel = "No: there's no such wheel in the cave."
 const record_gone = "No: that wheel's record is gone. The cave keeps only 5,000 finished wheels."
 
-// These skip the commands and the nights, which would be slow for thousands of wheels.
+// This skips the command and the nights, which would be slow for thousands of wheels.
 fn add_wheel(edit cave: State, shelf: Shelf) -> WheelId {
   cave.add_wheel("bo", shelf, Life { culture: none, made_on: cave.today })
-}
-
-fn finish(edit cave: State, wheel: WheelId) {
-  _ = cave.finish(wheel, verdicts.at_market(cave.life(wheel)))
 }
 
 test "a wheel's record is said to be gone once 5,000 later ones have finished" {
@@ -129,7 +121,7 @@ test "a wheel's record is said to be gone once 5,000 later ones have finished" {
   record = say(edit cave, "ann", line)
   for later in 1..=5_000 {
     wheel = add_wheel(edit cave, Shelf { row: 0, bay: 1 })
-    finish(edit cave, wheel)
+    send_to_market(edit cave, wheel)
     if later == 4_999 { expect say(edit cave, "ann", line) == record }
   }
 
@@ -150,7 +142,7 @@ test "`look` and `diary` deny only the numbers that no wheel ever had" {
   while finished.size < finished_count {
     shelf = shelves[rng.below(shelves.size)]
     if cave.floor.wheel_on(shelf) is some(wheel) {
-      finish(edit cave, wheel)
+      send_to_market(edit cave, wheel)
       finished.push(wheel)
     } else {
       made.add(add_wheel(edit cave, shelf))
