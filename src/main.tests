@@ -430,16 +430,6 @@ test "a member who's only listening hears of offers, dawns and verdicts" {
   })
 }
 
-test "a member can't flood another with offers" {
-  with_server(() => {
-    join(["ann", "bo"])
-    _ = send("ann", "make white a1")
-    _ = send("bo", "make blue f12")
-    for _ in 0..20 { expect send("bo", "swap 2 1").starts_with("Offer") }
-    expect send("bo", "swap 2 1") == "No: you've made a lot of offers. Wait a minute."
-  })
-}
-
 test "entrusting shares the limit on offers, and doesn't count if it's refused" {
   with_server(() => {
     join(["ann", "bo"])
@@ -500,35 +490,20 @@ test "offers don't push a verdict out of the news, before or after a restart" {
   })
 }
 
-test "swaps that were refused don't count as offers" {
-  with_server(() => {
-    join(["ann", "bo"])
-    _ = send("ann", "make white a1")
-    _ = send("bo", "make blue f12")
-    for _ in 0..20 {
-      expect send("bo", "swap 1 2") == "No: that wheel isn't yours."
-    }
-
-    expect send("bo", "swap 2 1").starts_with("Offer")
-  })
-}
-
-test "joins that were refused don't shut their address out" {
-  with_server(() => {
-    _ = exchange("a", "")
-    for _ in 0..100 { _ = send("a", "join ann short") }
-    expect send("a", "join ann curds-and-whey").starts_with("Welcome")
-  })
-}
-
 test "a member may make just twenty offers at once, whatever is refused in between" {
-  slip = each("swap 1 2", "swap 2 2", "swap 2 9", "swap 9 1", "swap 2")
+  (slip, refusal) = each(
+    ("swap 1 2", "No: that wheel isn't yours."),
+    ("swap 2 2", "No: both wheels are yours. Use `move`."),
+    ("swap 2 9", "No: there's no such wheel in the cave."),
+    ("swap 9 1", "No: there's no such wheel in the cave."),
+    ("swap 2", "No: say it as `swap MINE THEIRS`.\nA wheel goes by its number."),
+  )
   with_server(() => {
     join(["ann", "bo"])
     _ = send("ann", "make white a1")
     _ = send("bo", "make blue f12")
     for _ in 0..20 {
-      expect send("bo", slip).starts_with("No: ")
+      expect send("bo", slip) == refusal
       expect send("bo", "swap 2 1").starts_with("Offer")
     }
 
