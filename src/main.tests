@@ -33,6 +33,13 @@ fn join(names: [Str]) {
   }
 }
 
+// Ann and Bo join. She makes #1 on A1, and he makes #2 on F12.
+fn make_two_wheels() {
+  join(["ann", "bo"])
+  _ = send("ann", "make white a1")
+  _ = send("bo", "make blue f12")
+}
+
 fn sleep_through(nights: Int) {
   for _ in 0..nights {
     move_clock(1h)
@@ -188,9 +195,7 @@ test "when two members reach for one shelf at once, only one gets it" {
 
 test "when a swap is accepted as one of its wheels is moved, the terms still hold" {
   with_server(() => {
-    join(["ann", "bo"])
-    _ = send("ann", "make white a1")
-    _ = send("bo", "make blue f12")
+    make_two_wheels()
     _ = send("ann", "swap 1 2")
     (_, answer) = simulate(only: [], () => {
       tasks.all(() => send("ann", "move 1 c6"), () => send("bo", "accept 1"))
@@ -205,9 +210,7 @@ test "when a swap is accepted as one of its wheels is moved, the terms still hol
 // This runs many times, with a crash, a power loss or a bad disk at each step of the save.
 test "whatever fails, a swap happens whole or not at all, and a confirmed one is kept" {
   with_server(() => {
-    join(["ann", "bo"])
-    _ = send("ann", "make white a1")
-    _ = send("bo", "make blue f12")
+    make_two_wheels()
     _ = send("ann", "swap 1 2")
     answer = simulate(() => send("bo", "accept 1"))
 
@@ -412,10 +415,8 @@ test "when chores race with a change of tender, one fee is paid, under that tend
 
 test "a member who's only listening hears of offers, dawns and verdicts" {
   with_server(() => {
-    join(["ann", "bo"])
-    _ = send("ann", "make white a1")
+    make_two_wheels()
     _ = send("ann", "promise 1 bloomy 7")
-    _ = send("bo", "make blue f12")
     _ = send("bo", "swap 2 1")
     expect listen("ann")
       == "* Offer 1: bo's #2 on F12 would trade shelves with ann's #1 on A1. To agree, `accept 1`.\n"
@@ -432,9 +433,7 @@ test "a member who's only listening hears of offers, dawns and verdicts" {
 
 test "entrusting shares the limit on offers, and doesn't count if it's refused" {
   with_server(() => {
-    join(["ann", "bo"])
-    _ = send("ann", "make white a1")
-    _ = send("bo", "make blue f12")
+    make_two_wheels()
     for _ in 0..10 {
       expect send("bo", "entrust 2 ann 5 11") == "No: a fee is 0 to 10 coins."
       expect send("bo", "entrust 2 ann 5 1").starts_with("ann may turn")
@@ -499,9 +498,7 @@ test "a member may make just twenty offers at once, whatever is refused in betwe
     ("swap 2", "No: say it as `swap MINE THEIRS`.\nA wheel goes by its number."),
   )
   with_server(() => {
-    join(["ann", "bo"])
-    _ = send("ann", "make white a1")
-    _ = send("bo", "make blue f12")
+    make_two_wheels()
     for _ in 0..20 {
       expect send("bo", slip) == refusal
       expect send("bo", "swap 2 1").starts_with("Offer")
@@ -581,10 +578,8 @@ type Attempts = List<(Attempt, DiskHealth)> where it.size <= 30
 
 test "whatever the disk does, a try counts as an offer unless it's answered No" (tries: Attempts) {
   with_server(() => {
-    join(["ann", "bo"])
+    make_two_wheels()
     _ = knock("again", "login ann curds-and-whey")
-    _ = send("ann", "make white c6")
-    _ = send("bo", "make blue f5")
     var counted = 0
     for (attempt, disk) in tries {
       set_disk_fault(disk.fault, optional: true)
