@@ -6,6 +6,8 @@ import ./play { squeezed }
 
 with scenarios
 
+// ## Talking to the server
+
 fn with_server(scenario: fn()) {
   scenarios.run(main, settings: ["--listen", "127.0.0.1:8090", "--day", "1h"], scenario)
 }
@@ -26,6 +28,21 @@ fn knock(connection: Str, line: [u8]) -> Text {
   send(connection, line)
 }
 
+// Signs in on a new connection. This is one reply, so it shows the cave at one moment.
+fn status_of(name: Str, connection: Str) -> List<Text> {
+  (welcome, _news) = knock(connection, "login {name} curds-and-whey").cut_text("\n\n")
+  squeezed(welcome)[1..]
+}
+
+fn sleep_through(nights: Int) {
+  for _ in 0..nights {
+    move_clock(1h)
+    wait(3s)
+  }
+}
+
+// ## Caves to start from
+
 // Makes members, each on a connection of their own name.
 fn join(names: [Str]) {
   for name in names {
@@ -40,12 +57,19 @@ fn make_two_wheels() {
   _ = send("bo", "make blue f12")
 }
 
-fn sleep_through(nights: Int) {
-  for _ in 0..nights {
-    move_clock(1h)
-    wait(3s)
-  }
+// Cy offers to trade his #2 on F5 with Ann's #1 on C6.
+fn open_cys_offer() {
+  join(["ann", "bo", "cy"])
+  _ = send("ann", "make white c6")
+  for line in ["make blue f5", "swap 2 1"] { _ = send("cy", line) }
+  expect listen("ann") == "* {cys_offer(1, "F5")} To agree, `accept 1`.\n"
 }
+
+fn cys_offer(number: Int, shelf: Str) -> Text {
+  "Offer {number}: cy's #2 on {shelf} would trade shelves with ann's #1 on C6."
+}
+
+// ## Joining and signing in
 
 test "joining takes a plain name and a good password" {
   with_server(() => {
@@ -170,6 +194,8 @@ test "a connection acts as the member who signed in on it" {
   })
 }
 
+// ## Members who act at once
+
 test "when two people join under one name at once, only one gets it" {
   with_server(() => {
     replies = simulate(only: [], () => {
@@ -207,37 +233,47 @@ test "when a swap is accepted as one of its wheels is moved, the terms still hol
   })
 }
 
-// This runs many times, with a crash, a power loss or a bad disk at each step of the save.
-test "whatever fails, a swap happens whole or not at all, and a confirmed one is kept" {
+test "when chores race with a change of tender, one fee is paid, under that tender's terms" {
   with_server(() => {
-    make_two_wheels()
-    _ = send("ann", "swap 1 2")
-    answer = simulate(() => send("bo", "accept 1"))
+    join(["ann", "bo", "cy"])
+    for line in ["make red c11", "entrust 1 bo 5 3"] { _ = send("ann", line) }
+    (turned, _, washed) = simulate(
+      only: [],
+      () => tasks.all(
+        () => send("bo", "turn 1"),
+        () => send("ann", "entrust 1 cy 5 10 wash"),
+        () => send("cy", "wash 1"),
+      ),
+    )
 
-    _ = knock("again", "login bo curds-and-whey")
-    (door, corner) = (send("again", "look a1"), send("again", "look f12"))
-    was_saved = door.contains("#2 is bo's") and corner.contains("#1 is ann's")
-    was_dropped = door.contains("#1 is ann's") and corner.contains("#2 is bo's")
-    expect was_saved or (was_dropped and not answer.contains("Swapped"))
+    (has_turned, has_washed) = (turned.contains("You turn"), washed.contains("You wash"))
+    diary = send("ann", "diary 1")
+    expect diary.contains("turned by bo") == has_turned
+    expect diary.contains("washed by cy") == has_washed
+
+    (to_bo, to_cy) = if has_turned { (3, 0) } else if has_washed { (0, 10) } else { (0, 0) }
+    for (name, coins) in [("ann", 90 - to_bo - to_cy), ("bo", 100 + to_bo), ("cy", 100 + to_cy)] {
+      expect status_of(name, "{name} again")[0].contains("You have {coins} coins.")
+    }
   })
 }
 
-// Signs in on a new connection. This is one reply, so it shows the cave at one moment.
-fn status_of(name: Str, connection: Str) -> List<Text> {
-  (welcome, _news) = knock(connection, "login {name} curds-and-whey").cut_text("\n\n")
-  squeezed(welcome)[1..]
-}
+// ## Restarts
 
-// Cy offers to trade his #2 on F5 with Ann's #1 on C6.
-fn open_cys_offer() {
-  join(["ann", "bo", "cy"])
-  _ = send("ann", "make white c6")
-  for line in ["make blue f5", "swap 2 1"] { _ = send("cy", line) }
-  expect listen("ann") == "* {cys_offer(1, "F5")} To agree, `accept 1`.\n"
-}
+test "days pass while the server runs, and a long stop costs one night" {
+  with_server(() => {
+    join(["ann"])
+    _ = send("ann", "make white a1")
+    sleep_through(2)
+    expect send("ann", "look 1").contains("It's 2 days old.")
 
-fn cys_offer(number: Int, shelf: Str) -> Text {
-  "Offer {number}: cy's #2 on {shelf} would trade shelves with ann's #1 on C6."
+    kill()
+    move_clock(50h)
+    start([])
+    wait(3s)
+    _ = knock("again", "login ann curds-and-whey")
+    expect send("again", "look 1").contains("It's 3 days old.")
+  })
 }
 
 const others_are_open = "No: no such offer is open to you. See `offers`.\nThese are still open:"
@@ -258,6 +294,39 @@ test "an offer that went with its wheel outlasts a restart" {
     expect send("ann again", "news").lines().size == 1
     _ = send("cy again", "move 2 f5")
     expect send("ann again", "offers") == cys_offer(3, "F5")
+  })
+}
+
+test "terms, and the fee that was paid today, outlast a restart" {
+  with_server(() => {
+    join(["ann", "bo", "cy"])
+    for line in ["make red c11", "entrust 1 bo 5 3 wash"] { _ = send("ann", line) }
+    expect listen("bo") == "* bo may turn and wash ann's #1 through day 5, for 3 coins a day.\n"
+    expect send("bo", "turn 1") == "You turn #1 onto its other face.\nann pays you 3 coins."
+    _ = send("ann", "entrust 1 cy 5 10 wash")
+    expect listen("bo") == "* bo no longer tends ann's #1.\n"
+
+    power_loss()
+    start([])
+    _ = knock("again", "login cy curds-and-whey")
+    expect send("again", "wash 1") == "You wash #1 with brine. Your brush is now: 2% red."
+  })
+}
+
+// ## Crashes
+// Each of these runs many times, with a crash, a power loss or a bad disk at each step of the save.
+
+test "whatever fails, a swap happens whole or not at all, and a confirmed one is kept" {
+  with_server(() => {
+    make_two_wheels()
+    _ = send("ann", "swap 1 2")
+    answer = simulate(() => send("bo", "accept 1"))
+
+    _ = knock("again", "login bo curds-and-whey")
+    (door, corner) = (send("again", "look a1"), send("again", "look f12"))
+    was_saved = door.contains("#2 is bo's") and corner.contains("#1 is ann's")
+    was_dropped = door.contains("#1 is ann's") and corner.contains("#2 is bo's")
+    expect was_saved or (was_dropped and not answer.contains("Swapped"))
   })
 }
 
@@ -283,24 +352,6 @@ test "whatever fails, a refusal that races with a move lists only an offer that 
 
     was_saved = status_of("ann", "again").has(cys_offer(2, "E5"))
     expect was_saved or not answer.contains("Offer 2")
-  })
-}
-
-test "an offer goes with any number of moves, which don't count as offers" {
-  with_server(() => {
-    open_cys_offer()
-    expect send("cy", "move 2 c6") == "No: there's already a wheel on that shelf."
-    expect send("cy", "offers") == cys_offer(1, "F5")
-    for number in 2..=31 {
-      shelf = if number % 2 == 0 { "E5" } else { "E6" }
-      expect send("cy", "move 2 {shelf}")
-        == "You carry #2 to {shelf}.\nYour offer to ann goes with it, as offer {number}."
-    }
-
-    expect send("cy", "offers") == cys_offer(31, "E6")
-    expect listen("ann") == ""
-    expect send("cy", "make grey a1").starts_with("You press wheel #3")
-    expect send("cy", "swap 3 1").starts_with("Offer 32: ")
   })
 }
 
@@ -357,22 +408,6 @@ test "whatever fails, a confirmed sale is kept, and selling again doesn't pay tw
   })
 }
 
-test "terms, and the fee that was paid today, outlast a restart" {
-  with_server(() => {
-    join(["ann", "bo", "cy"])
-    for line in ["make red c11", "entrust 1 bo 5 3 wash"] { _ = send("ann", line) }
-    expect listen("bo") == "* bo may turn and wash ann's #1 through day 5, for 3 coins a day.\n"
-    expect send("bo", "turn 1") == "You turn #1 onto its other face.\nann pays you 3 coins."
-    _ = send("ann", "entrust 1 cy 5 10 wash")
-    expect listen("bo") == "* bo no longer tends ann's #1.\n"
-
-    power_loss()
-    start([])
-    _ = knock("again", "login cy curds-and-whey")
-    expect send("again", "wash 1") == "You wash #1 with brine. Your brush is now: 2% red."
-  })
-}
-
 test "whatever fails, a chore is saved with its fee, and trying again doesn't pay twice" {
   with_server(() => {
     join(["ann", "bo"])
@@ -388,30 +423,7 @@ test "whatever fails, a chore is saved with its fee, and trying again doesn't pa
   })
 }
 
-test "when chores race with a change of tender, one fee is paid, under that tender's terms" {
-  with_server(() => {
-    join(["ann", "bo", "cy"])
-    for line in ["make red c11", "entrust 1 bo 5 3"] { _ = send("ann", line) }
-    (turned, _, washed) = simulate(
-      only: [],
-      () => tasks.all(
-        () => send("bo", "turn 1"),
-        () => send("ann", "entrust 1 cy 5 10 wash"),
-        () => send("cy", "wash 1"),
-      ),
-    )
-
-    (has_turned, has_washed) = (turned.contains("You turn"), washed.contains("You wash"))
-    diary = send("ann", "diary 1")
-    expect diary.contains("turned by bo") == has_turned
-    expect diary.contains("washed by cy") == has_washed
-
-    (to_bo, to_cy) = if has_turned { (3, 0) } else if has_washed { (0, 10) } else { (0, 0) }
-    for (name, coins) in [("ann", 90 - to_bo - to_cy), ("bo", 100 + to_bo), ("cy", 100 + to_cy)] {
-      expect status_of(name, "{name} again")[0].contains("You have {coins} coins.")
-    }
-  })
-}
+// ## News
 
 test "a member who's only listening hears of offers, dawns and verdicts" {
   with_server(() => {
@@ -428,6 +440,54 @@ test "a member who's only listening hears of offers, dawns and verdicts" {
     sleep_through(3)
     expect listen("ann").ends_with("no ribbon at the Carnival, for 0 coins. See `look 1`.\n")
     expect not listen("bo").contains("#1")
+  })
+}
+
+test "offers don't push a verdict out of the news, before or after a restart" {
+  verdict: List<Text> = [
+    "Day 14: #1 scored 76 as bloomy: silver and best in show at the Blossom Fair, for 119 coins. See `look 1`.",
+  ]
+  terms = "bo's #3 on F1 would trade shelves with ann's #2 on A1"
+  offers = List.filled_by(20, at => "Day 14: Offer {at + 1}: {terms}. To agree, `accept {at + 1}`.")
+  with_server(() => {
+    join(["ann", "bo"])
+    for line in ["make white c6", "promise 1 bloomy 14", "make plain a1"] { _ = send("ann", line) }
+    _ = send("bo", "make plain f1")
+    sleep_through(13)
+    for _ in 0..20 { _ = send("bo", "swap 3 2") }
+    _ = knock("back", "login ann curds-and-whey")
+    expect send("back", "news") == (verdict + offers).join("\n")
+
+    _ = send("bo", "decline 20")
+    expect listen("back") == "* bo called off offer 20.\n"
+    latest = (verdict + offers[1..] + ["Day 14: bo called off offer 20."]).join("\n")
+    expect send("back", "news") == latest
+
+    power_loss()
+    start([])
+    _ = knock("later", "login ann curds-and-whey")
+    expect send("later", "news") == latest
+  })
+}
+
+// ## The limit on offers
+
+test "a member may make just twenty offers at once, whatever is refused in between" {
+  (slip, refusal) = each(
+    ("swap 1 2", "No: that wheel isn't yours."),
+    ("swap 2 2", "No: both wheels are yours. Use `move`."),
+    ("swap 2 9", "No: there's no such wheel in the cave."),
+    ("swap 9 1", "No: there's no such wheel in the cave."),
+    ("swap 2", "No: say it as `swap MINE THEIRS`.\nA wheel goes by its number."),
+  )
+  with_server(() => {
+    make_two_wheels()
+    for _ in 0..20 {
+      expect send("bo", slip) == refusal
+      expect send("bo", "swap 2 1").starts_with("Offer")
+    }
+
+    expect send("bo", "swap 2 1") == "No: you've made a lot of offers. Wait a minute."
   })
 }
 
@@ -462,51 +522,25 @@ test "a spent limit on offers comes before any other fault, and doesn't stop a r
   })
 }
 
-test "offers don't push a verdict out of the news, before or after a restart" {
-  verdict: List<Text> = [
-    "Day 14: #1 scored 76 as bloomy: silver and best in show at the Blossom Fair, for 119 coins. See `look 1`.",
-  ]
-  terms = "bo's #3 on F1 would trade shelves with ann's #2 on A1"
-  offers = List.filled_by(20, at => "Day 14: Offer {at + 1}: {terms}. To agree, `accept {at + 1}`.")
+test "an offer goes with any number of moves, which don't count as offers" {
   with_server(() => {
-    join(["ann", "bo"])
-    for line in ["make white c6", "promise 1 bloomy 14", "make plain a1"] { _ = send("ann", line) }
-    _ = send("bo", "make plain f1")
-    sleep_through(13)
-    for _ in 0..20 { _ = send("bo", "swap 3 2") }
-    _ = knock("back", "login ann curds-and-whey")
-    expect send("back", "news") == (verdict + offers).join("\n")
-
-    _ = send("bo", "decline 20")
-    expect listen("back") == "* bo called off offer 20.\n"
-    latest = (verdict + offers[1..] + ["Day 14: bo called off offer 20."]).join("\n")
-    expect send("back", "news") == latest
-
-    power_loss()
-    start([])
-    _ = knock("later", "login ann curds-and-whey")
-    expect send("later", "news") == latest
-  })
-}
-
-test "a member may make just twenty offers at once, whatever is refused in between" {
-  (slip, refusal) = each(
-    ("swap 1 2", "No: that wheel isn't yours."),
-    ("swap 2 2", "No: both wheels are yours. Use `move`."),
-    ("swap 2 9", "No: there's no such wheel in the cave."),
-    ("swap 9 1", "No: there's no such wheel in the cave."),
-    ("swap 2", "No: say it as `swap MINE THEIRS`.\nA wheel goes by its number."),
-  )
-  with_server(() => {
-    make_two_wheels()
-    for _ in 0..20 {
-      expect send("bo", slip) == refusal
-      expect send("bo", "swap 2 1").starts_with("Offer")
+    open_cys_offer()
+    expect send("cy", "move 2 c6") == "No: there's already a wheel on that shelf."
+    expect send("cy", "offers") == cys_offer(1, "F5")
+    for number in 2..=31 {
+      shelf = if number % 2 == 0 { "E5" } else { "E6" }
+      expect send("cy", "move 2 {shelf}")
+        == "You carry #2 to {shelf}.\nYour offer to ann goes with it, as offer {number}."
     }
 
-    expect send("bo", "swap 2 1") == "No: you've made a lot of offers. Wait a minute."
+    expect send("cy", "offers") == cys_offer(31, "E6")
+    expect listen("ann") == ""
+    expect send("cy", "make grey a1").starts_with("You press wheel #3")
+    expect send("cy", "swap 3 1").starts_with("Offer 32: ")
   })
 }
+
+// ## The limit on joins
 
 fn nth_name(n: Int) -> Text {
   n.zero_pad(2).bytes.map(digit => digit - '0' + 'a').utf8_lossy()
@@ -527,6 +561,8 @@ test "an address may join just a hundred times at once, whatever is refused in b
       == "No: a lot of members have joined from your address. Wait a few minutes."
   })
 }
+
+// ## Those limits, when the disk fails
 
 const not_just_now = "No: the cave can't do that just now. Try again later."
 
@@ -610,19 +646,26 @@ test "whatever the disk does, a join counts unless it's answered No" {
   })
 }
 
-test "days pass while the server runs, and a long stop costs one night" {
-  with_server(() => {
-    join(["ann"])
-    _ = send("ann", "make white a1")
-    sleep_through(2)
-    expect send("ann", "look 1").contains("It's 2 days old.")
+// ## Closing a connection
 
-    kill()
-    move_clock(50h)
-    start([])
-    wait(3s)
-    _ = knock("again", "login ann curds-and-whey")
-    expect send("again", "look 1").contains("It's 3 days old.")
+// Sends text, and returns all that comes back before the server closes the connection.
+fn last_words(connection: Str, text: Str) -> Text {
+  reply = write_bytes(connection, text, 5s)
+  expect reply.is_closed()
+  reply.bytes().utf8_lossy()
+}
+
+test "the server says why it closes a connection" {
+  with_server(() => {
+    join(["ann", "bo", "cy"])
+    _ = exchange("stranger", "")
+    expect last_words("stranger", "hello\n")
+      == "No: that isn't a way in. Say `join NAME PASSWORD` to become a member, or `login NAME PASSWORD`.\n\n"
+    expect last_words("ann", "quit\n") == "Goodbye.\n\n"
+    expect last_words("bo", "{"q".repeat(300)}\n") == "* That line is too long. Goodbye.\n"
+
+    send_sigterm()
+    expect last_words("cy", "") == "* The cave is closing for now.\n"
   })
 }
 
@@ -645,27 +688,6 @@ test "a line left half sent for five minutes closes a member's connection, and s
     goodbye = write_bytes("ann", "", 5s)
     expect goodbye.bytes() == "* You were quiet for too long. Goodbye.\n" and goodbye.is_closed()
     expect send("bo", "offers") == "You have no open offers."
-  })
-}
-
-// Sends text, and returns all that comes back before the server closes the connection.
-fn last_words(connection: Str, text: Str) -> Text {
-  reply = write_bytes(connection, text, 5s)
-  expect reply.is_closed()
-  reply.bytes().utf8_lossy()
-}
-
-test "the server says why it closes a connection" {
-  with_server(() => {
-    join(["ann", "bo", "cy"])
-    _ = exchange("stranger", "")
-    expect last_words("stranger", "hello\n")
-      == "No: that isn't a way in. Say `join NAME PASSWORD` to become a member, or `login NAME PASSWORD`.\n\n"
-    expect last_words("ann", "quit\n") == "Goodbye.\n\n"
-    expect last_words("bo", "{"q".repeat(300)}\n") == "* That line is too long. Goodbye.\n"
-
-    send_sigterm()
-    expect last_words("cy", "") == "* The cave is closing for now.\n"
   })
 }
 
