@@ -1,6 +1,7 @@
 // Helpers that several files of tests share. Most play the game on a State, with no server.
 import server/saved_state
 import ./commands
+import ./failures { Failure }
 import ./floor { WheelId }
 import ./life { Condition, Life }
 import ./makers { Name }
@@ -40,7 +41,7 @@ pub fn say(edit cave: State, maker: Name, line: Str) -> Text {
 
 // The reply as a member reads it, even if it's a refusal.
 pub fn reply(edit cave: State, maker: Name, line: Str) -> Text {
-  say(edit cave, maker, line) catch refusal { "No: {refusal.explanation()}" }
+  say(edit cave, maker, line) catch refusal { Failure.refused(refusal).answer() }
 }
 
 pub fn play(edit cave: State, maker: Name, lines: [Str]) {
