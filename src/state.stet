@@ -6,7 +6,7 @@ import server/saved_state
 import server/store
 import ./air { Presence }
 import ./fairs { Promise }
-import ./floor { Floor, WheelId }
+import ./floor { Floor, Spot, WheelId }
 import ./layout { Percent, Shelf }
 import ./life { Care, Life }
 import ./makers { Maker, Name, Notice, NoticeKind }
@@ -177,9 +177,21 @@ pub fn State.add_wheel(edit self, owner: Name, shelf: Shelf, life: Life) -> Whee
 
 pub spec fn State.is_next_wheel(self, wheel: WheelId) -> Bool { Int(wheel) == @wheels_made + 1 }
 
-// Whether there was such a wheel, but the archive has dropped it.
-pub fn State.has_forgotten(self, wheel: WheelId) -> Bool {
-  1 <= Int(wheel) <= @wheels_made and not @lives.has(wheel) and not @finished.has(wheel)
+pub type FoundWheel = in_cave(Spot, Life) | finished(FinishedWheel)
+
+pub fn FoundWheel.life(self) -> read Life {
+  match self {
+    :in_cave(_, life) => life
+    :finished(finished) => finished.life
+  }
+}
+
+// Looks in the archive and the cave. A wheel that was made but is in neither has been forgotten.
+pub fn State.find_wheel(self, wheel: WheelId) -> FoundWheel {
+  if @finished.get(wheel) is some(finished) { return :finished(finished) }
+  if @floor.spots.get(wheel) is some(spot) { return :in_cave(spot, @life(wheel)) }
+  if 1 <= Int(wheel) <= @wheels_made { fail Refusal.record_gone }
+  fail Refusal.no_such_wheel
 }
 
 pub fn State.life(self, wheel: WheelId) -> Life {

@@ -2,13 +2,12 @@
 import unicode
 import ./air
 import ./fairs
-import ./floor { WheelId }
+import ./floor { Spot, WheelId }
 import ./layout { Shelf }
 import ./life { Arrival, Care, Life }
 import ./makers { Name }
 import ./molds { Mold }
 import ./protocol { Query }
-import ./refusal { Refusal }
 import ./report
 import ./state { State }
 import ./styles { Style }
@@ -22,17 +21,12 @@ pub fn show(state: State, maker: Name, query: Query) -> Text {
     :news => latest_notices(state, maker)
     :standings => standings(state)
     :map => map(state, maker)
-    :wheel(wheel) | :diary(wheel) if state.has_forgotten(wheel) => fail Refusal.record_gone
     :wheel(wheel) => look_at_wheel(state, wheel)
     :shelf(shelf) => look_at_shelf(state, shelf)
     :styles => style_guide()
     :fairs => fair_calendar(state)
     :offers => offers(state, maker)
-    :diary(wheel) => {
-      if state.finished.get(wheel) is some(finished) { return diary(finished.life) }
-      _ = state.floor.spot_of(wheel)
-      diary(state.life(wheel))
-    }
+    :diary(wheel) => diary(state.find_wheel(wheel).life())
   }
 }
 
@@ -119,9 +113,13 @@ fn map_cell(state: State, maker: Name, shelf: Shelf) -> Text {
 }
 
 fn look_at_wheel(state: State, wheel: WheelId) -> Text {
-  if state.finished.get(wheel) is some(finished) { return report.full(wheel, finished) }
-  spot = state.floor.spot_of(wheel)
-  life = state.life(wheel)
+  match state.find_wheel(wheel) {
+    :in_cave(spot, life) => wheel_in_cave(state, wheel, spot, life)
+    :finished(finished) => report.full(wheel, finished)
+  }
+}
+
+fn wheel_in_cave(state: State, wheel: WheelId, spot: Spot, life: Life) -> Text {
   condition = life.condition()
   age = life.days.size.with_noun("day", "days")
   var lines: List<Text> = [
