@@ -1,4 +1,5 @@
-// The tests behind `State.rules`. Each compares the cave before a change with the cave after it.
+// The checks behind `State.rules`, which the server runs before it saves a change. Each compares
+// the cave before the change with the cave after it.
 part of state
 
 fn is_night(before: State, after: State) -> Bool { after.today != before.today }

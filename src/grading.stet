@@ -14,7 +14,7 @@ pub fn Faults.score(self) -> Percent {
 
 const moisture_leeway = 15  // thousandths of the wheel's weight
 const ripeness_leeway = 8   // percent of the style's ripeness
-pub const free_samples = 2
+const free_samples = 2
 
 pub fn faults(life: Life, style: Style) -> Faults {
   condition = life.condition()

@@ -69,7 +69,7 @@ pub data Condition {
 }
 
 const starter_cover = 50
-pub const nights_between_turns = 3
+const nights_between_turns = 3
 const brine_lasts = 3  // nights
 
 fn fresh_wheel(culture: Mold?) -> Condition {

@@ -20,8 +20,8 @@ import ./verdicts { FinishedWheel, Verdict }
 const max_makers = 10_000
 const notices_kept = 20  // of each kind, for each member
 
-// Beyond this, the oldest is forgotten. That's never one that has just been judged, because fewer
-// wheels than this can finish in one wheel's lifetime.
+// Beyond this, the one with the lowest number is forgotten, whenever it finished. That's never one
+// that has just been judged, because fewer wheels than this can finish in one wheel's lifetime.
 pub const max_finished_wheels = 5_000
 expect max_finished_wheels > layout.all_shelves().size * (verdicts.oldest_age + 1)
 
@@ -272,7 +272,7 @@ pub fn State.finish(edit self, wheel: WheelId, verdict: Verdict) -> FinishedWhee
   @promises.remove(wheel)
   @end_terms(wheel)
   if @finished.size() >= max_finished_wheels {
-    for oldest in @finished.all().limit(1).keys() { @finished.remove(oldest) }
+    for lowest in @finished.all().limit(1).keys() { @finished.remove(lowest) }
   }
 
   @finished.insert(wheel, finished)

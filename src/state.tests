@@ -274,7 +274,7 @@ test "a tender's wash can't use or soil the owner's brush, or be put down to it"
   expect broken_rule(washed, after) == false_record
 }
 
-test "the oldest verdict makes way once the archive is full" {
+test "the wheel with the lowest number makes way once the archive is full" {
   var cave = new_cave()
   for _ in 0..=max_finished_wheels {
     wheel = cave.add_wheel("ann", Shelf { row: 0, bay: 1 }, Life { culture: none, made_on: 1 })
