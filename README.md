@@ -1,47 +1,81 @@
 # The Shared Cheese Cave
 
-A game for several players, who age cheeses in one cellar of 72 shelves. It's cool and drafty by the door, and damp in the back corners. Every wheel moistens the air beside it, and sheds its molds onto its neighbors and its board, so a cheese comes out of where it sat and who sat next to it. Two of the seven styles can't be made without another wheel's mold. Promise a wheel to a fair, and the judges will tell you how it tastes and which days made it so.
+This is a game for a group of friends, who age cheeses in one cellar of 72 shelves. It runs as a server, and each player connects to it and types commands. The aim is to make fine cheeses, and to earn coins for them at the market and at the weekly fairs.
+
+A cheese comes out of where it sat and who sat next to it. The cave is cool and drafty by the door, and damp in the back corners. Every wheel moistens the air beside it, and sheds its molds onto its neighbors and its board. Two of the seven styles can't be made without another wheel's mold. When a wheel is finished, the judges tell you how it tastes and which days made it so.
 
 ## Running it
+
+Build the server with the Stet toolchain, and start it:
 
     stet build
     tmp/main --listen 127.0.0.1:7000 --data data --day 1m
 
-`--day` is how long a day in the cave lasts. A cheese takes 14 to 38 days, so `20s` suits one sitting and `6h` a slow game among friends. The cave is saved in the `--data` folder. Connections aren't encrypted, passwords included, so keep the server on a network that you trust, or behind a tunnel.
+The cave is saved in the `--data` folder, and `--day` is how long a day in it lasts. A cheese takes 14 to 38 days, so `20s` suits one sitting and `6h` suits a slow game among friends. Dawn comes at each multiple of `--day` on the UTC clock, so the first day after a start may be short.
 
-Anyone who can reach the server may join, so the cave is for a group whose members trust each other. One person with 18 accounts could take every shelf. And since a tender's fee is paid even by a member in debt, a spare account could pay its maker without end.
+Players connect with a line-by-line client, such as `nc 127.0.0.1 7000`.
 
-It has these limits too:
-- Only 5,000 finished wheels are kept. For an older one, `look` and `diary` say that its record is gone, though its verdict may still be in your `news`.
-- Someone who shares your address, as behind a tunnel, can hold off your sign-in with wrong passwords.
-- A line left half sent for five minutes closes even a member's connection.
-- After a crash, a save that's been cut short, as by a bad copy, may open as an older cave.
+To check a change to the code, run `stet prove --thorough` and then `stet test --thorough --scripts`. SPEC.md is the brief, and NOTES.md has the rules that this page leaves out.
 
-## Playing
+## A first cheese
 
-Connect with a line-by-line client, such as `nc 127.0.0.1 7000`, and type:
+This game takes 13 minutes, and needs a new cave. After `stet build`, start one as the next minute begins, so that day 1 lasts a whole minute:
 
-    join ann curds-and-whey
-    styles
-    make white c6
-    promise 1 bloomy 14
-    turn 1
-    map
+    sleep $((60 - $(date +%s) % 60))
+    tmp/main --listen 127.0.0.1:7000 --data "$(mktemp -d)" --day 1m
 
-That presses wheel #1 with a white starter on shelf C6, and promises it as a bloomy cheese to the fair on day 14. (In an older cave, use the number that `make` gives you, and a day from `fairs`.) Turn it every third day, and `look 1` to see what it's catching. If an earlier wheel left mold on its board, `scrub 1`. Next time, come in with `login ann curds-and-whey`. `help` lists the rest, such as `wash`, `sample`, `move`, `swap` and `sell`.
+Once it says that it's listening, run `nc 127.0.0.1 7000` in another terminal. Type each line that's marked with `>`, without the mark. These four have to be in before the first dawn:
 
-Here's part of the report on a wheel that had a blue neighbor:
+    You are at the door of the Shared Cheese Cave.
+    Say `join NAME PASSWORD` to become a member, or `login NAME PASSWORD`.
 
+    > join ann curds-and-whey
+    Welcome, ann. Say `help` for the commands, and `news` for what you've missed.
+    Day 1. You have 100 coins. Your brush: clean.
+    You have no wheels. Read `styles`, or try `make white c6`.
+
+    > make white c6
+    You press wheel #1 and set it on C6. The milk cost 10 coins.
+
+    > make blue b6
+    You press wheel #2 and set it on B6. The milk cost 10 coins.
+
+    > promise 1 bloomy 14
+    #1 is promised as bloomy to the Blossom Fair on day 14. It will be collected that morning.
+
+You now have a white wheel that's bound for a fair, with a blue one beside it. Wait for the reminder, and turn them both that day:
+
+    * Day 2 dawns.
+    * Day 3 dawns.
+    * Day 4 dawns. Time to turn #1 and #2.
+    > turn 1
+    You turn #1 onto its other face.
+
+    > turn 2
+    You turn #2 onto its other face.
+
+Do the same on days 7, 10 and 13. The next dawn brings the verdict, and the judges' report shows what the blue neighbor cost you:
+
+    * Day 14 dawns.
+    * #1 scored 91 as bloomy: gold and best in show at the Blossom Fair, for 134 coins. See `look 1`.
+    > look 1
     #1 scored 91 as bloomy: gold and best in show at the Blossom Fair, for 134 coins.
+    Made by ann on day 1, and aged 13 days. A fine example.
+    The wheel is evenly shaped. It wears white bloom (89%) and blue mold (7%).
+    The paste is soft and spoonable. It tastes of sweet butter, field mushrooms and a peppery prickle.
+    As bloomy, it's 92% ripe, and its moisture is 51% (ideally 49%).
     Marks: 91 (rind -6, moisture -3).
     What shaped it:
       Days 1-13: on C6, in the middle of the cave, it dried 8.2% and ripened 92%.
-      Days 1-11: stray blue came through the air from #5 on B6.
+      Days 1-11: stray blue came through the air from #2 on B6.
       Days 4-8: the white bloom spread from 20% to 83% of the rind.
+      Days 9-13: the blue mold spread from 2% to 7% of the rind.
 
-A mold gets at most two sources in a report: what brought most of it before it showed, and what brought most after it last stopped showing. The diary (`diary 1`) has the rest.
+## Playing on
 
-A reply ends with an empty line, and a refusal begins with `No:`. A refused try changes nothing, and doesn't count toward the limits on offers and joins. One that's answered `Trouble:` may have been saved, and does count. A line that begins with `*` is news, such as a dawn or an offer, and comes between replies.
+Next time, come in with `login ann curds-and-whey`. `styles` gives a recipe for each cheese, `map` shows who is where, and `help` lists the other commands, such as `wash`, `sample`, `move` and `sell`. The recipes are for a new cave, so if an earlier wheel left mold on your wheel's board, clean it with `scrub`. A report names at most two sources for each mold, and `diary 1` has the rest.
+
+A reply ends with an empty line. One that begins with `No:` is a refusal, and nothing has changed. One that begins with `Trouble:` means that the change may or may not have been saved. A line that begins with `*` is news, such as a dawn or an offer, and comes between replies.
 
 ### Swapping shelves
 
@@ -62,6 +96,18 @@ Offers that others made for the wheel that you move lapse. So does any offer whe
 That makes bo the tender of your #1, at once and through day 13, for 2 coins a day. He may `turn` it, and if you end the line with `wash`, he may also `wash` it, with his own brush and whatever mold is on it. The last day can be from today to 60 days ahead, and the fee from 0 to 10 coins.
 
 You pay at his first chore of the day on that wheel, even if that puts you in debt, and a day with no chore costs nothing. The diary shows what he did, and `look` and `status` show the terms. The wheel is still yours to handle. Entrust it again to change the terms or the tender, or either of you can end them with `release 1`.
+
+## Limits
+
+Connections aren't encrypted, passwords included, so keep the server on a network that you trust, or behind a tunnel.
+
+Anyone who can reach the server may join, so the cave is for a group whose members trust each other. One person with 18 accounts could take every shelf. And since a tender's fee is paid even by a member in debt, a spare account could pay its maker without end.
+
+There are four other limits:
+- Only 5,000 finished wheels are kept. Beyond that, the one with the lowest number is forgotten. `look` and `diary` then say that its record is gone, though its verdict may still be in your `news`.
+- Someone who shares your address, as behind a tunnel, can hold off your sign-in with wrong passwords.
+- A line left half sent for five minutes closes even a member's connection.
+- After a crash, a save that's been cut short, as by a bad copy, may open as an older cave.
 
 ## What's proved
 

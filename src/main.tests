@@ -69,6 +69,37 @@ fn cys_offer(number: Int, shelf: Str) -> Text {
   "Offer {number}: cy's #2 on {shelf} would trade shelves with ann's #1 on C6."
 }
 
+// ## A whole game
+
+test "the first cheese in README.md comes out as it's shown there" {
+  headline = "#1 scored 91 as bloomy: gold and best in show at the Blossom Fair, for 134 coins."
+  with_server(() => {
+    join(["ann"])
+    for line in ["make white c6", "make blue b6", "promise 1 bloomy 14"] { _ = send("ann", line) }
+    for day in [4, 7, 10, 13] {
+      sleep_through(3)
+      expect listen("ann").ends_with("* Day {day} dawns. Time to turn #1 and #2.\n")
+      for line in ["turn 1", "turn 2"] { _ = send("ann", line) }
+    }
+
+    sleep_through(1)
+    expect listen("ann") == "* Day 14 dawns.\n* {headline} See `look 1`.\n"
+    expect send("ann", "look 1") == """
+      {headline}
+      Made by ann on day 1, and aged 13 days. A fine example.
+      The wheel is evenly shaped. It wears white bloom (89%) and blue mold (7%).
+      The paste is soft and spoonable. It tastes of sweet butter, field mushrooms and a peppery prickle.
+      As bloomy, it's 92% ripe, and its moisture is 51% (ideally 49%).
+      Marks: 91 (rind -6, moisture -3).
+      What shaped it:
+        Days 1-13: on C6, in the middle of the cave, it dried 8.2% and ripened 92%.
+        Days 1-11: stray blue came through the air from #2 on B6.
+        Days 4-8: the white bloom spread from 20% to 83% of the rind.
+        Days 9-13: the blue mold spread from 2% to 7% of the rind.
+      """
+  })
+}
+
 // ## Joining and signing in
 
 test "joining takes a plain name and a good password" {
