@@ -111,58 +111,35 @@ There are four other limits:
 
 ## What's proved
 
-- **Grades.** A wheel's grade follows from its record. A fair grades it as the style that was promised, and the market as the style that pays best.
-  - Two wheels with the same starter, care, air and spores get the same marks, whoever owned or tended them.
-  - A night writes the same records whoever owns the wheels, and no past day is ever rewritten.
-  - The record gets just the care that was given, with the tender's name if a tender gave it.
-- **Mold.** A rind has no mold but its starter and those whose arrival is in its record. No command and no night can save mold without a source:
-  - Each arrival in a new day's record comes from the wheel's own board, a wheel next to it or the brush of that day's washer, which had at least that much.
-  - A wash leaves only what was on the washer's brush, and a brush gains only what's on the rind that it washes.
-  - A board gains only what's on the rind that lay on it overnight. Only the damp corners' boards begin with mold.
-- **Your own wheels.** Another member can move your wheel by accepting your offer, or do a chore that today's terms allow and take the fee. Nothing else that they type changes your purse, your brush, or your wheel, its promise or its board. A night moves no wheel to another shelf, and no wheel in the cave changes hands.
-- **Tenders.** A wheel's terms are just those that its owner last set. While it's in the cave, they end only by a release or at the dawn after their last day. A wheel's first chore of the day by a tender moves exactly the fee from owner to tender. No other chore moves any coins, even if the terms or the tender change that day.
-- **Commands.** Apart from the limit on how fast you may offer or entrust, and the checks in the next section, a command is refused exactly when the rules in src/command_rules.stet say so. For example, promising a wheel stops only a sale or a second promise. A command that isn't refused acts on the wheel, shelf, style, day or offer that it names, and leaves every other promise, board and wheel's place as it was. Only a wash or a rinse changes a brush, and no command ends an offer unless it declines or replaces it, or takes one of its wheels from its shelf.
-- **Verdicts in your news.** No command removes or changes a verdict's notice. When a notice arrives, it can push out a verdict only if it's another verdict of yours.
-- **Shelves.** Each wheel in the cave has one shelf, and no shelf holds two. Its owner can move it to any free shelf, and that moves no other wheel.
-- **Swaps.** No other member can offer your wheel, and a swap happens exactly when the owner of the wheel that's asked for accepts an open offer. The two wheels trade the shelves that the offer named, and keep their owners. No other wheel moves, and the offer can't be used again.
-- **Offers.** A wheel has at most one offer out, and an open offer has the shelves that its two wheels are on now. When you move a wheel, its offer stays open to the same wheel, offers for it lapse, and no other appears. An offer's number never comes to stand for other wheels or shelves.
-- **The judges' periods.** Each period under "What shaped it" is true of the record:
-  - If they say that a wheel sat on a shelf, sagged, cracked or was past its peak, that's so on every day of the period.
-  - A mold's spread gives its true cover at the start and the end of the period.
-  - Washing or sampling is dated from the first time to the last, and counted rightly. A wash on the day of a sale isn't counted.
-  - A source that they name brought that mold on the period's first and last days, and the rind had some from the first day on.
-  - The points for sags, named or only counted, add up to the mark for shape.
-- **Fairs and prices.** You can promise a wheel to just those fairs that are at least three days off, and at which it will be at most 60 days old. The other entries don't affect its grade. The formulas for a prize and a market price are those in NOTES.md, and other things being equal, a higher score never earns a smaller prize. That the wheel reaches its fair, and that you're paid the right sum, is checked as the server runs but isn't proved.
-- A wheel that hasn't spent a night in the cave scores nothing, and along each row the bare air gets damper, and no colder, toward the back.
+The compiler proves these for every cave and every command.
 
-The proofs begin once a line has been read as a command from a member, and end before an answer is put into words. They say nothing of code that crashes partway, and they assume that the storage library works. They limit where mold can come from and what the judges can say. But they would also hold if no mold spread, no notice was sent and the judges spoke only of sags.
+- **Grades.** A wheel's grade follows from its record, whoever owned or tended it. The record gets just the care that was given, and no past day is rewritten.
+- **Mold.** A rind has no mold but its starter and what arrived from its board, a neighbor or a washer's brush that really had it. A board or a brush gains mold only from a rind that it touched.
+- **Shelves.** Each wheel in the cave has one shelf, and no shelf holds two.
+- **Swaps.** Only a wheel's owner can offer it, and a swap happens just when the other owner accepts. The wheels trade the shelves that the offer named, and an offer's number never comes to stand for other terms.
+- **Your wheels.** Another member's command can change your wheel or your purse only by accepting your offer, or by a chore that you allowed. No command of theirs removes a verdict from your news.
+- **Fees.** A tender's first chore of the day on a wheel moves exactly the fee from owner to tender, and no other chore moves any coins.
+- **Commands.** The rules in src/command_rules.stet say exactly when a command is refused, apart from the limit on offers and the checks in the next section. They also say what it does to shelves, offers, records, brushes, promises and terms.
+- **The judges.** Each period that they name is true of the wheel's record, and the points for its sags add up to its mark for shape.
+- **Fairs and prices.** A fair grades a wheel as the style that was promised, and the market as the style that pays best. The formulas for a prize and a price are those in NOTES.md.
 
-Who can make or end an offer is proved only for members' commands. It's only tested that a night makes no offer, and ends none unless one of its wheels leaves the cave.
+The proofs begin once a line has been read as a member's command, and end before an answer is put into words. They say nothing of code that crashes partway, and they assume that the storage library works. They limit where mold can come from and what the judges can say, but they would also hold if no mold spread, no notice was sent and the judges spoke only of sags.
 
 ## What's checked as it runs
 
-Every change is checked before it's saved, by the rules in src/state.stet. Those on grades, past days, owners and mold are also proved, as above. The others aren't, and refuse a change if:
-- a wheel would leave its shelf without a verdict, or be judged twice, or a verdict would be forgotten while the archive has room;
-- a record would fall behind the calendar or run ahead of it;
-- a promise would end anywhere but at that fair, as that style, or still be open once its fair has come or its wheel has gone;
-- a verdict's coins, or its best in show, aren't what the scores earn;
-- a purse would change by anything but its owner's verdicts, milk, rent and tenders' fees.
+These aren't proved, but the server refuses to save a change that breaks one. The checks are in src/audit.stet.
 
-That no real command or night is refused by these is only tested. A night that was refused would be logged and tried again, and the day wouldn't end meanwhile.
+- A wheel leaves the cave only with a verdict, and is judged once. The verdict is kept while the archive has room.
+- A record keeps up with the calendar.
+- A promised wheel is judged at its fair, as its style.
+- A verdict awards what the scores earn, and a purse changes only by verdicts, milk, rent and fees.
+
+It's only tested that no real command or night is refused by these. A night that was refused would be logged and tried again, and the day wouldn't end meanwhile.
 
 ## What's only tested
 
-- That a line is read as the right command, and acts as the member who signed in.
-- That a command's reply says what it did, that a sample is held against the right style, and that a member's wheels are counted rightly for the limit on shelves.
-- That `look`, `status`, the diary, the dawn reminder and the notices tell of terms and tenders as they should, and that terms end when a night sends their wheel out.
-- That `offers`, `status` and a refused `accept` or `decline` list just a member's open offers, with the right numbers and shelves, and that a move gives its offer's new number, sends no notice and doesn't count as an offer.
-- That `look` and `diary` say that a record is gone for just the wheels that the cave has forgotten.
-- That a night sends a wheel to market only once it's 60 days old.
-- That the judges' report puts each period into true words and dates, gives the count and cost of the other sags, mentions cracks if there were any, and picks the right sources for each mold.
-- The climate, that molds do spread and how they grow, the marks and the ribbons.
-- That each recipe in `styles`, followed by its words in a new cave with no other neighbors, scores at least 75 from every shelf that it allows.
-- That no reply depends on a password's hash, and that no password is logged or sent back. The compiler also lets only the sign-in code ask for a hash.
-- That `news` has a member's latest 20 verdicts and 20 other notices, in order, and that each notice has the right kind, even one from an older cave.
-- Signing in, the limits on joins, offers and entrusting, and players who act at once.
-- That a try counts toward those limits unless it's answered `No:`, whatever the disk does.
-- That a confirmed change survives a crash or a power loss. A swap, a move with its offer, a sale, a chore with its fee, and a night with its rent, fair and prize each go through a simulated failure at every step of their saves.
+- **Replies.** A line is read as the right command, from the member who signed in. Replies, notices and the judges' reports put what happened into true words, and a report picks the right sources for each mold.
+- **The cheese.** The climate, the spread and growth of molds, the marks and the ribbons work as intended. In a new cave, each recipe scores at least 75 from every shelf that it allows.
+- **Nights.** A night sends a wheel to market only at 60 days old. It makes no offer, and ends only those whose wheel leaves the cave.
+- **Accounts and limits.** Signing in works, and no password is logged or sent back. The limits on wheels, joins, offers and news hold.
+- **Races and crashes.** The rules hold when players act at once, and a confirmed change survives a crash or a power loss.
