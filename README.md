@@ -95,13 +95,13 @@ Offers that others made for the wheel that you move lapse. So does any offer whe
 
 That makes bo the tender of your #1, at once and through day 13, for 2 coins a day. He may `turn` it, and if you end the line with `wash`, he may also `wash` it, with his own brush and whatever mold is on it. The last day can be from today to 60 days ahead, and the fee from 0 to 10 coins.
 
-You pay at his first chore of the day on that wheel, even if that puts you in debt, and a day with no chore costs nothing. The diary shows what he did, and `look` and `status` show the terms. The wheel is still yours to handle. Entrust it again to change the terms or the tender, or either of you can end them with `release 1`.
+You pay at his first chore of the day on that wheel, even if that puts you in debt, and a day with no chore costs nothing. The diary shows what he did, and `look` and `status` show the terms. The wheel is still yours to handle, and so are its rent and its prize. Entrust it again to change the terms or the tender, or either of you can end them with `release 1`.
 
 ## Limits
 
 Connections aren't encrypted, passwords included, so keep the server on a network that you trust, or behind a tunnel.
 
-Anyone who can reach the server may join, so the cave is for a group whose members trust each other. One person with 18 accounts could take every shelf. And since a tender's fee is paid even by a member in debt, a spare account could pay its maker without end.
+Anyone who can reach the server may join, and nothing ties an account to a person, so the cave is for a group whose members trust each other. One person with 18 accounts could take every shelf. And since a tender's fee is paid even by a member in debt, a spare account could pay its maker without end.
 
 There are four other limits:
 - Only 5,000 finished wheels are kept. Beyond that, the one with the lowest number is forgotten. `look` and `diary` then say that its record is gone, though its verdict may still be in your `news`.
