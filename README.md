@@ -111,7 +111,7 @@ There are four other limits:
 
 ## What's proved
 
-The compiler proves these for every cave and every command.
+The compiler proves these rules. The paragraph below them says where the proofs stop.
 
 - **Grades.** A wheel's grade follows from its record, whoever owned or tended it. The record gets just the care that was given, and no past day is rewritten.
 - **Mold.** A rind has no mold but its starter and what arrived from its board, a neighbor or a washer's brush that really had it. A board or a brush gains mold only from a rind that it touched.
@@ -141,5 +141,5 @@ It's only tested that no real command or night is refused by these. A night that
 - **Replies.** A line is read as the right command, from the member who signed in. Replies, notices and the judges' reports put what happened into true words, and a report picks the right sources for each mold.
 - **The cheese.** The climate, the spread and growth of molds, the marks and the ribbons work as intended. In a new cave, each recipe scores at least 75 from every shelf that it allows.
 - **Nights.** A night sends a wheel to market only at 60 days old. It makes no offer, and ends only those whose wheel leaves the cave.
-- **Accounts and limits.** Signing in works, and no password is logged or sent back. The limits on wheels, joins, offers and news hold.
+- **Accounts and limits.** Signing in works, and no password is logged or sent back. A member's wheels are counted rightly for the limit on shelves, and the limits on joins, offers and news hold.
 - **Races and crashes.** The rules hold when players act at once, and a confirmed change survives a crash or a power loss.
